@@ -1,0 +1,36 @@
+// The map: a flat plane, and the grid of square cells that's laid on it.
+pub module
+
+// Kilometers, exact to the meter. The range is more than twice around the Earth.
+pub type Km = Decimal(3) where -100_000 <= it <= 100_000
+pub type Length = Km where it > 0
+
+pub data Place { east: Km, north: Km }
+
+// The whole mosaic and its picture are held in memory, which this keeps to about 2 GB.
+pub const max_side = 10_000
+pub type Side = Int where 1 <= it <= max_side
+
+// Columns count from the west, and rows from the south.
+pub data Grid { southwest: Place, cell_size: Length, columns: Side, rows: Side }
+pub data Position { column: Size, row: Size }
+
+pub fn Grid.has(self, position: Position) -> Bool {
+  position.column < @columns and position.row < @rows
+}
+
+// Returns the cell that a place is in, or none if it's off the map. A cell includes its west and
+// south edges.
+pub fn Grid.locate(self, place: Place) -> Position? {
+  spec x = place.east.units - @southwest.east.units
+  spec y = place.north.units - @southwest.north.units
+  spec size = @cell_size.units
+  claim (result is not none) == (0 <= x < @columns * size and 0 <= y < @rows * size)
+  claim if result is some(cell) {
+    @has(cell) and 0 <= x - cell.column * size < size and 0 <= y - cell.row * size < size
+  }
+
+  column = (place.east.units - @southwest.east.units).floor_div(@cell_size.units)
+  row = (place.north.units - @southwest.north.units).floor_div(@cell_size.units)
+  if 0 <= column < @columns and 0 <= row < @rows { Position { column, row } } else { none }
+}
