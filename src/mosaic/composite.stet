@@ -1,0 +1,83 @@
+// Merges rays into a mosaic, in which each cell has the strongest echo that covers it.
+pub module
+
+import ./echo { Cell, Dbz, Gate, reaches, strongest }
+import ./grid { Grid, Place, Position }
+import ./ray { Ray }
+
+// `rows` runs from south to north, and each of them from west to east.
+pub type Mosaic { pub readonly grid: Grid, pub readonly rows: List<List<Cell>> }
+  claim @rows.size == @grid.rows and every cells in @rows { cells.size == @grid.columns }
+
+// The gates of a ray that cover a cell.
+pub spec fn covering(ray: Ray, grid: Grid, column: Size, row: Size) -> [Gate] {
+  near = ray.columns_near(grid, row)
+  over = ray.gates_over(grid, Position { column, row })
+  if near.first <= column < near.end { ray.gates[over.first..over.end] } else { [] }
+}
+
+// Whether the cell is the maximum of the valid gates that cover it, or no data if there are none.
+pub spec fn is_maximum(cell: Cell, rays: [Ray], grid: Grid, column: Size, row: Size) -> Bool {
+  is_never_outdone = every ray in rays {
+    every gate in covering(ray, grid, column, row) {
+      if gate is :valid(dbz) { reaches(cell, dbz) }
+    }
+  }
+
+  was_measured = if cell is :seen(dbz) {
+    any ray in rays { covering(ray, grid, column, row).has(:valid(dbz)) }
+  } else {
+    true
+  }
+
+  is_never_outdone and was_measured
+}
+
+pub fn Mosaic.new(grid: Grid, rays: [Ray]) -> Mosaic {
+  claim result.grid == grid
+  claim every row, cells in result.rows {
+    every column, cell in cells { is_maximum(cell, rays, grid, column, row) }
+  }
+
+  var rows = List<List<Cell>>()
+  for row in 0..grid.rows { rows.push(merge_row(grid, rays, row)) }
+  Mosaic { grid, rows }
+}
+
+fn merge_row(grid: Grid, rays: [Ray], row: Size) -> List<Cell> {
+  claim result.size == grid.columns
+  claim every column, cell in result { is_maximum(cell, rays, grid, column, row) }
+
+  var cells = List.filled(grid.columns, Cell.no_data)
+  for at, ray in rays {
+    invariant cells.size == grid.columns
+    invariant every column, cell in cells { is_maximum(cell, rays[..at], grid, column, row) }
+
+    add_ray(edit cells, ray, grid, row)
+  }
+
+  cells
+}
+
+fn add_ray(edit cells: [Cell], ray: Ray, grid: Grid, row: Size) {
+  require cells.size == grid.columns
+  claim every column, cell in cells {
+    cell == strongest((old cells)[column], covering(ray, grid, column, row))
+  }
+
+  near = ray.columns_near(grid, row)
+  for column in near.first..near.end {
+    over = ray.gates_over(grid, Position { column, row })
+    cells[column] = strongest(cells[column], ray.gates[over.first..over.end])
+  }
+}
+
+// Returns the cell that a place is in, or none if it's off the map.
+pub fn Mosaic.cell_at(self, place: Place) -> Cell? {
+  position = try @grid.locate(place)
+  @rows[position.row][position.column]
+}
+
+pub fn Mosaic.count_no_data(self) -> Int {
+  @rows.sum(cells => cells.count(cell => cell is :no_data))
+}
