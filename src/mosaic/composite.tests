@@ -1,11 +1,11 @@
-import ./grid { Km }
+import ./grid { Coordinate }
 import ./ray { Sweep }
 
 // One row of four cells, each 1 km square.
 const strip = Grid { southwest: Place { east: 0, north: 0 }, cell_size: 1, columns: 4, rows: 1 }
 
 // A narrow ray along the strip from one of its ends, with one gate for each cell that it reaches.
-fn ray_from(east: Km, take gates: List<Gate>) -> Ray {
+fn ray_from(east: Coordinate, take gates: List<Gate>) -> Ray {
   site = Place { east, north: 0.5 }
   sweep = Sweep { site, elevation: 0, beam_width: 0.001, start: 0, gate_length: 1 }
   Ray(sweep, if east == 0 { 90 } else { 270 }, gates)

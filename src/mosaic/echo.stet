@@ -1,9 +1,11 @@
 // What a radar measures at a gate, and what a map cell makes of the gates that cover it.
 pub module
 
+pub type Decibels = Decimal(2)
+
 // Reflectivity in dBZ. The range holds all that a weather radar measures, and leaves out the
 // numbers that stand for "missing" in other formats, such as -99 and -999, which would read as dry.
-pub type Dbz = Decimal(2) where -50 <= it <= 100
+pub type Dbz = Decibels where -50 <= it <= 100
 
 // Dry air is a valid gate with a low reflectivity.
 pub type Gate = valid(Dbz) | missing | blocked

@@ -1,11 +1,13 @@
 // The map: a flat plane, and the grid of square cells that's laid on it.
 pub module
 
-// Kilometers, exact to the meter. The range is more than twice around the Earth.
-pub type Km = Decimal(3) where -100_000 <= it <= 100_000
-pub type Length = Km where it > 0
+pub type Kilometers = Decimal(3)
 
-pub data Place { east: Km, north: Km }
+// The range is more than twice around the Earth.
+pub type Coordinate = Kilometers where -100_000 <= it <= 100_000
+pub type Length = Coordinate where it > 0
+
+pub data Place { east: Coordinate, north: Coordinate }
 
 // The whole mosaic and its picture are held in memory, which this keeps to about 2 GB.
 pub const max_side = 10_000

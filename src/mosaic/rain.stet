@@ -3,8 +3,10 @@ pub module
 
 import ./echo { Dbz }
 
-// Millimeters an hour. A rate is rounded once, here, so the table and the picture can't disagree.
-pub type Rate = Decimal(2) where it >= 0
+pub type MillimetersPerHour = Decimal(2)
+
+// A rate is rounded once, here, so the table and the picture can't disagree.
+pub type Rate = MillimetersPerHour where it >= 0
 
 pub type Coefficient = F64 where it > 0 and it.is_finite(), "must be a number above 0"
 

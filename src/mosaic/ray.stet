@@ -5,14 +5,14 @@
 pub module
 
 import ./echo { Gate }
-import ./grid { Grid, Km, Length, Place, Position }
+import ./grid { Grid, Coordinate, Length, Place, Position }
 import ./wedge { Extent, Rectangle, Wedge }
 
 pub type Degrees = Decimal(3)
 pub type Azimuth = Degrees where 0 <= it <= 360
 pub type BeamWidth = Degrees where 0 < it < 180
 pub type Elevation = Degrees where -90 < it < 90
-pub type Distance = Km where it >= 0
+pub type Distance = Coordinate where it >= 0
 
 // What the rays of a sweep share. `start` and `gate_length` are measured along the beam.
 pub data Sweep {
@@ -30,6 +30,8 @@ pub type Ray {
   ground_gate_length: F64,
   pub readonly gates: List<Gate>,
 }
+
+pub Ray is Equal
 
 // The indexes from `first` up to, but not including, `end`.
 pub data Span { first: Size, end: Size } where first <= end

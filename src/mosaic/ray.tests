@@ -72,11 +72,11 @@ data Aim {
 
 fn Aim.ray(self) -> Ray {
   sweep = Sweep {
-    site: Place { east: Km.units(@east), north: Km.units(@north) },
+    site: Place { east: Coordinate.units(@east), north: Coordinate.units(@north) },
     elevation: @elevation,
     beam_width: @beam_width,
-    start: Km.units(@start),
-    gate_length: Km.units(@length),
+    start: Coordinate.units(@start),
+    gate_length: Coordinate.units(@length),
   }
 
   ray_of(sweep, @azimuth, @gate_count)

@@ -8,6 +8,7 @@ internal data Rectangle { x: Extent, y: Extent }
 
 // All that lies clockwise from one direction as far as another, at any distance from the origin.
 internal type Wedge { first_edge: Point, last_edge: Point }
+pub Wedge is Equal
 
 // The angles are degrees, and the azimuth is clockwise from north to the middle of the wedge.
 internal fn Wedge.new(azimuth: F64, width: F64) -> Wedge {
