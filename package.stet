@@ -6,4 +6,5 @@ folder src/input restricted
 
 // All that this program may access.
 limits src/main.stet
-  may run nothing
+  may read args
+  only src/main may use files

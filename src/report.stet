@@ -1,0 +1,40 @@
+// The text that the command prints: how much of the map was seen, and the rain at each gauge.
+import time
+import unicode
+import input/gauge_file { Gauge }
+import mosaic/composite { Mosaic }
+import mosaic/echo { Cell }
+import mosaic/rain { RainLaw }
+
+// A time slot, as in "2027-01-07 06:00:00 UTC".
+pub fn slot_name(slot: Moment) -> Text { "{time.date(slot)} {time.time_of_day(slot)} UTC" }
+
+pub fn summary(slot: Moment, mosaic: Mosaic) -> Text {
+  unseen = mosaic.count_no_data().with_commas()
+  all = (mosaic.grid.columns * mosaic.grid.rows).with_commas()
+  "{slot_name(slot)}\nCells with no data: {unseen} of {all}\n"
+}
+
+pub fn gauge_table(gauges: [Gauge], mosaic: Mosaic, law: RainLaw) -> Text {
+  var rows: List<List<Text>> = [["#", "gauge", "dBZ", "mm/h"]]
+  for index, gauge in gauges {
+    cell = mosaic.cell_at(gauge.place)
+    dbz = if cell is some(:seen(value)) { value.text() } else { "-" }
+    rows.push(["{index + 1}", gauge.name, dbz, rate_text(cell, law)])
+  }
+
+  unicode.format_table(rows, [:right, :left, :right, :right])
+}
+
+fn rate_text(cell: Cell?, law: RainLaw) -> Text {
+  // A gauge that no radar saw gets words, and never a number.
+  claim if cell is none { result == "off the map" }
+  claim if cell is some(:no_data) { result == "no data" }
+  claim if cell is some(:seen(dbz)) { result == law.rate(dbz).text() }
+
+  match cell {
+    none => "off the map"
+    some(:no_data) => "no data"
+    some(:seen(dbz)) => law.rate(dbz).text()
+  }
+}
