@@ -2,6 +2,7 @@ stet 55 sha384:26ddffcae810c9e652173bd82c143449b901fbec22662ef3d37be99e9c436ea6b
 
 // Each layer is restricted, so it only computes. Only src/main.stet touches files.
 folder src/mosaic restricted
+folder src/picture restricted
 folder src/input restricted
 
 // All that this program may access.

@@ -1,0 +1,56 @@
+// The colors that a picture holds. They're mixed by `shading`, in linear light.
+pub module
+
+import shading { Rgb }
+
+// In sRGB, as PPM has it.
+pub data Color { red: u8, green: u8, blue: u8 }
+
+pub const black: Color = Color.from_hex(0x000000)
+pub const white: Color = Color.from_hex(0xffffff)
+
+// A quarter of a channel's range.
+const clear_difference = 64
+
+pub fn Color.from_hex(rgb: u32) -> Color {
+  Color { red: u8.wrap(rgb >> 16), green: u8.wrap(rgb >> 8), blue: u8.wrap(rgb) }
+}
+
+// Whether nobody would take one color for the other.
+pub fn Color.stands_out_from(self, other: Color) -> Bool {
+  claim result
+    == ((Int(@red) - other.red).abs() >= 64
+      or (Int(@green) - other.green).abs() >= 64
+      or (Int(@blue) - other.blue).abs() >= 64)
+
+  is_far(@red, other.red) or is_far(@green, other.green) or is_far(@blue, other.blue)
+}
+
+fn is_far(a: u8, b: u8) -> Bool { max(a, b) - min(a, b) >= clear_difference }
+
+// Goes from this color to the other as `share` goes from 0 to 1.
+pub fn Color.mix(self, other: Color, share: F32) -> Color {
+  pixel = @light().mix(other.light(), share).opaque().to_packed()
+  Color { red: u8.wrap(pixel), green: u8.wrap(pixel >> 8), blue: u8.wrap(pixel >> 16) }
+}
+
+// A neighboring shade that shows up as stripes: lighter on a dark color, and darker on a light one.
+pub fn Color.stripe(self) -> Color {
+  light = @light()
+  luminance = 0.2126 * light.r + 0.7152 * light.g + 0.0722 * light.b
+  if luminance < 0.2 { @mix(white, 0.05) } else { @mix(black, 0.35) }
+}
+
+fn Color.light(self) -> Rgb {
+  shading.srgb((u32(@red) << 16) | (u32(@green) << 8) | u32(@blue))
+}
+
+test "mixing in none or all of a color changes nothing or everything" (a: Color, b: Color) {
+  expect a.mix(b, 0) == a
+  expect a.mix(b, 1) == b
+}
+
+test "a stripe always differs from its color" (color: Color) { expect color.stripe() != color }
+
+expect Color.from_hex(0x102030) == Color { red: 16, green: 32, blue: 48 }
+expect black.mix(white, 0.5) == Color.from_hex(0xbcbcbc)

@@ -1,0 +1,55 @@
+// The color scale: a color for each band of rain rates, and two shades for no data.
+pub module
+
+import mosaic/rain { Rate }
+import ./color { Color }
+
+// A band runs from its lower bound up to, but not including, the next band's.
+pub data Band { from: Rate, color: Color }
+
+// No data is drawn as stripes on a ground.
+pub data Hatch { ground: Color, stripe: Color }
+
+pub type Scale { pub readonly bands: List<Band>, pub readonly no_data: Hatch }
+  // Every rate has a band.
+  claim @bands.size > 0 and @bands[0].from == 0
+  claim every high in 0..@bands.size {
+    every low in 0..high { @bands[low].from < @bands[high].from }
+  }
+  claim every band in @bands { @no_data.stands_out_from(band.color) }
+
+pub type ScaleError = no_zero_band | repeated_bound(Rate) | looks_like_no_data(Rate)
+
+pub fn Hatch.new(ground: Color) -> Hatch { Hatch { ground, stripe: ground.stripe() } }
+
+pub fn Hatch.stands_out_from(self, color: Color) -> Bool {
+  @ground.stands_out_from(color) and @stripe.stands_out_from(color)
+}
+
+// The bands may come in any order.
+pub fn Scale.new(bands: [Band], no_data: Hatch) -> Scale fails ScaleError {
+  claim if succeeds {
+    is_permutation(result.bands, bands) and result.no_data == no_data
+  }
+
+  sorted = bands.sorted_by(band => band.from)
+  if sorted.is_empty() or sorted[0].from != 0 { fail ScaleError.no_zero_band }
+  for at, band in sorted {
+    if at > 0 and sorted[at - 1].from == band.from { fail ScaleError.repeated_bound(band.from) }
+    if not no_data.stands_out_from(band.color) { fail ScaleError.looks_like_no_data(band.from) }
+  }
+
+  Scale { bands: sorted, no_data }
+}
+
+pub fn Scale.band_for(self, rate: Rate) -> Band {
+  // It's the band with the largest lower bound that isn't above the rate.
+  claim @bands.has(result) and result.from <= rate
+  claim every band in @bands {
+    if band.from <= rate { band.from <= result.from }
+  }
+
+  claim never panics
+
+  @bands[@bands.partition_point(band => band.from <= rate) - 1]
+}
