@@ -20,6 +20,14 @@ pub type Scale { pub readonly bands: List<Band>, pub readonly no_data: Hatch }
 
 pub type ScaleError = no_zero_band | repeated_bound(Rate) | looks_like_no_data(Rate)
 
+pub fn ScaleError.message(self) -> Text {
+  match self {
+    :no_zero_band => "there's no band from 0, so dry air has no color"
+    :repeated_bound(from) => "two bands start at {from}"
+    :looks_like_no_data(from) => "the color from {from} looks too much like no data"
+  }
+}
+
 pub fn Hatch.new(ground: Color) -> Hatch { Hatch { ground, stripe: ground.stripe() } }
 
 pub fn Hatch.stands_out_from(self, color: Color) -> Bool {
