@@ -30,6 +30,11 @@ pub fn ScaleError.message(self) -> Text {
 
 pub fn Hatch.new(ground: Color) -> Hatch { Hatch { ground, stripe: ground.stripe() } }
 
+// The stripes are diagonal, so that they don't line up with the cells.
+pub fn Hatch.color_at(self, x: Size, y: Size) -> Color {
+  if (x + y) % 8 < 2 { @stripe } else { @ground }
+}
+
 pub fn Hatch.stands_out_from(self, color: Color) -> Bool {
   @ground.stands_out_from(color) and @stripe.stands_out_from(color)
 }

@@ -1,0 +1,46 @@
+// A picture in memory, and its PPM file.
+pub module
+
+import ./color { Color }
+
+// x counts from the left, and y from the top.
+pub type Canvas { pub readonly width: Size, pub readonly height: Size, pixels: List<Color> }
+
+internal fn Canvas.new(width: Size, height: Size, color_at: fn(Size, Size) -> Color) -> Canvas {
+  var pixels = List<Color>()
+  pixels.reserve(width * height)
+  for y in 0..height {
+    for x in 0..width { pixels.push(color_at(x, y)) }
+  }
+
+  Canvas { width, height, pixels }
+}
+
+pub fn Canvas.pixel(self, x: Size, y: Size) -> Color {
+  require x < @width, y < @height
+
+  @pixels[y * @width + x]
+}
+
+// Passes on a binary PPM file, a piece at a time.
+pub fn Canvas.write_ppm<E>(self, add: fn([u8]) fails E) fails E {
+  add("P6\n{@width} {@height}\n255\n")
+  var line = List<u8>()
+  for y in 0..@height {
+    line.clear()
+    for x in 0..@width {
+      color = @pixel(x, y)
+      line.extend([color.red, color.green, color.blue])
+    }
+
+    add(line)
+  }
+}
+
+test "a PPM has its header, and then red, green and blue for each pixel from the top left" {
+  var file = List<u8>()
+  Canvas(3, 2, (x, y) => Color { red: u8(x), green: u8(y), blue: 9 })
+    .write_ppm(bytes => file.extend(bytes))
+  pixels: List<u8> = [0, 0, 9, 1, 0, 9, 2, 0, 9, 0, 1, 9, 1, 1, 9, 2, 1, 9]
+  expect file == concat(["P6\n3 2\n255\n", pixels])
+}

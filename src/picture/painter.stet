@@ -1,0 +1,57 @@
+// Paints a mosaic as a map, with north at the top.
+pub module
+
+import mosaic/composite { Mosaic }
+import mosaic/echo { Cell }
+import mosaic/grid { Grid, max_side }
+import mosaic/rain { RainLaw }
+import ./canvas { Canvas }
+import ./color { Color }
+import ./scale { Scale }
+
+// How many pixels wide a cell is.
+pub type Zoom = Int where 1 <= it <= max_side
+
+const comfortable_side = 800
+
+// The largest zoom that keeps the map to a size that fits a screen, or else 1.
+pub fn default_zoom(grid: Grid) -> Zoom { max(1, comfortable_side / max(grid.columns, grid.rows)) }
+
+// A map may have as many pixels along a side as a grid may have cells.
+pub fn max_zoom(grid: Grid) -> Zoom { max_side / max(grid.columns, grid.rows) }
+
+pub fn paint_map(mosaic: Mosaic, law: RainLaw, scale: Scale, zoom: Zoom) -> Canvas {
+  require zoom <= max_zoom(mosaic.grid)
+
+  Grid { columns, rows, .. } = mosaic.grid
+  Canvas(columns * zoom, rows * zoom, (x, y) => {
+    color_of(mosaic.rows[rows - 1 - y / zoom][x / zoom], law, scale, x, y)
+  })
+}
+
+// The color of a pixel that's in this cell.
+fn color_of(cell: Cell, law: RainLaw, scale: Scale, x: Size, y: Size) -> Color {
+  claim if cell is :seen(dbz) { result == scale.band_for(law.rate(dbz)).color }
+  claim if cell is :no_data {
+    result == scale.no_data.ground or result == scale.no_data.stripe
+  }
+
+  match cell {
+    :seen(dbz) => scale.band_for(law.rate(dbz)).color
+    :no_data => scale.no_data.color_at(x, y)
+  }
+}
+
+// Nobody takes a gap in the coverage for dry air or rain, wherever the two are on the map.
+pub proof fn no_data_never_looks_seen(
+  seen: Cell,
+  law: RainLaw,
+  scale: Scale,
+  here: (Size, Size),
+  there: (Size, Size),
+) {
+  require seen is not :no_data
+
+  claim color_of(:no_data, law, scale, here.0, here.1)
+    .stands_out_from(color_of(seen, law, scale, there.0, there.1))
+}
