@@ -8,4 +8,5 @@ folder src/input restricted
 // All that this program may access.
 limits src/main.stet
   may read args
+  may edit $--out
   only src/main may use files

@@ -5,23 +5,31 @@ import system
 import input/gauge_file
 import input/grid_file
 import input/lines { BadInput }
+import input/scale_file
 import input/scan_file { Scan }
 import mosaic/composite { Mosaic }
+import mosaic/grid { Grid }
 import mosaic/rain { Coefficient, RainLaw }
+import picture/painter { Zoom }
 import ./report
 
 // Merges one time slot's radar scans into a map of rain rates.
 data Options {
   scans: ScanFiles,      // the scan files, one or more
   grid: cli.File,        // the map grid
+  scale: cli.File,       // the color scale
+  out: cli.File,         // where to save the picture, as a PPM
   gauges: cli.File?,     // the gauges to print rain rates for
+  zoom: Zoom?,           // how many pixels wide a cell is (default: to fit 800 pixels)
   a: Coefficient = 200,  // the multiplier in Z = a R^b
   b: Coefficient = 1.6,  // the exponent in Z = a R^b
 }
 
 type ScanFiles = List<cli.File> where it.size > 0
 
-Options is cli.Cli { scans as "SCAN", a as "-a NUMBER", b as "-b NUMBER" }
+Options is cli.Cli {
+  scans as "SCAN", out as "-o --out", a as "-a NUMBER", b as "-b NUMBER"
+}
 
 // The ways that a run can fail. Each one holds the message for the user.
 type Failure = bad_input(Text) | write_failed(Text)
@@ -51,15 +59,48 @@ fn load_scans(files: ScanFiles) -> Scan {
   all
 }
 
+fn choose_zoom(asked: Zoom?, grid: Grid) -> Zoom {
+  zoom = asked else painter.default_zoom(grid)
+  limit = painter.max_zoom(grid)
+  if zoom > limit {
+    fail Failure.bad_input("--zoom can be at most {limit} for this grid")
+  }
+
+  zoom
+}
+
+fn refuse_to_overwrite_input(options: Options) {
+  var inputs: List<cli.File> = [options.grid, options.scale]
+  inputs.extend(options.scans)
+  if options.gauges is some(file) { inputs.push(file) }
+  for input in inputs {
+    is_same = io.is_same_file(options.out.path(), input.path()) catch e {
+      fail Failure.write_failed(e.unquoted())
+    }
+
+    if is_same {
+      fail Failure.bad_input("--out would overwrite {input}, which is an input")
+    }
+  }
+}
+
 fn run(options: Options) {
   law = RainLaw(options.a, options.b) catch _ {
     fail Failure.bad_input("-a and -b give rain rates that are too large to hold")
   }
 
   grid = load(options.grid, grid_file.parse)
+  zoom = choose_zoom(options.zoom, grid)
+  scale = load(options.scale, scale_file.parse)
   gauges = if options.gauges is some(file) { load(file, gauge_file.parse) } else { [] }
   scan = load_scans(options.scans)
+  refuse_to_overwrite_input(options)
+
   mosaic = Mosaic(grid, scan.rays)
+  canvas = painter.paint_map(mosaic, law, scale, zoom)
+  io.save_with(options.out.path(), add => canvas.write_ppm(add)) catch e {
+    fail Failure.write_failed(e.unquoted())
+  }
 
   var text = report.summary(scan.slot, mosaic)
   if not gauges.is_empty() { text += "\n" + report.gauge_table(gauges, mosaic, law) }

@@ -1,9 +1,14 @@
 // These tests run the real main on a simulated machine.
-import server/scenarios { CommandResult, run_command, write_file }
+import codec
+import mosaic/echo { Gate }
+import server/scenarios {
+  CommandResult, check_all_or_nothing, read_file, read_file_bytes, run_command, write_file,
+}
 
 // The map is one row of four cells, with a radar at each end that looks along it.
-const grid = "southwest 0 0\ncell 1\ncolumns 4\nrows 1\n"
-const gauges = "0.5 0.5 Dam\n1.5 0.5 Mill Weir\n2.5 0.5 Gorge\n3.5 0.5 Ford\n9 9 Coast\n"
+const grid_text = "southwest 0 0\ncell 1\ncolumns 4\nrows 1\n"
+const scale_text = "no-data #303030\nfrom 0 #ffffff\nfrom 0.5 #0000ff\nfrom 10 #ff0000\n"
+const gauges_text = "0.5 0.5 Dam\n1.5 0.5 Mill Weir\n2.5 0.5 Gorge\n3.5 0.5 Ford\n9 9 Coast\n"
 
 fn scan_text(east: Int, azimuth: Int, gates: Str) -> Text {
   """
@@ -20,15 +25,18 @@ fn east_scan(gates: Str) -> Text { scan_text(4, 270, gates) }
 
 fn with_tool(scene: fn()) {
   scenarios.run(main, autostart: false, () => {
-    write_file("grid", grid)
-    write_file("gauges", gauges)
+    write_file("grid", grid_text)
+    write_file("scale", scale_text)
+    write_file("gauges", gauges_text)
     write_file("west", west_scan("20 30 B B"))
     write_file("east", east_scan("-32 M 40 M"))
     scene()
   })
 }
 
-fn run_with(arguments: Str) -> CommandResult { run_command("--grid grid {arguments}") }
+const required = "--grid grid --scale scale"
+
+fn run_with(arguments: Str) -> CommandResult { run_command("{required} -o map {arguments}") }
 
 fn refused(message: Str) -> CommandResult {
   CommandResult { exit_code: 2, stderr: "radar-mosaic: {message}\n" }
@@ -88,5 +96,77 @@ test "a bad file is named, with its line" with scenarios {
       == refused("empty: there's no \"end\" line, so the scan may be incomplete")
     expect run_with("west lost") == refused("lost: no such file or folder")
     expect run_with("").exit_code == 2
+  })
+}
+
+test "the picture has a pixel for each cell" with scenarios {
+  pixels: List<u8> = [0, 0, 255, 255, 0, 0, 48, 48, 48, 255, 255, 255]
+  with_tool(() => {
+    expect run_with("--zoom 1 west east").exit_code == 0
+    expect read_file_bytes("map") == concat(["P6\n4 1\n255\n", pixels])
+    expect run_with("--zoom 2501 west") == refused("--zoom can be at most 2500 for this grid")
+  })
+}
+
+test "the picture never replaces an input" with scenarios {
+  with_tool(() => {
+    for input in ["grid", "scale", "gauges", "west", "east"] {
+      before = read_file(input)
+      expect run_command("{required} --gauges gauges -o ./{input} west east")
+        == refused("--out would overwrite {input}, which is an input")
+      expect read_file(input) == before
+    }
+  })
+}
+
+test "a picture that can't be saved is an error" with scenarios {
+  with_tool(() => {
+    expect run_command("{required} -o lost/map west")
+      == CommandResult { exit_code: 3, stderr: "radar-mosaic: lost/map: no such file or folder\n" }
+  })
+}
+
+test "whatever fails, the picture is the old one or the new one" with scenarios {
+  with_tool(() => {
+    write_file("map", "an earlier picture")
+    check_all_or_nothing("{required} -o map --zoom 1 west east")
+  })
+}
+
+// The model: the greatest of a cell's valid gates, and its rate straight from the formula.
+fn expected_rate(gates: [Gate]) -> F64? {
+  dbz = try gates.filter_map(gate => if gate is :valid(value) { value } else { none }).max()
+  ((10.0).pow(F64(dbz) / 10) / 200).pow(1 / 1.6).round_to(2)
+}
+
+fn gate_words(gates: [Gate]) -> Text {
+  gates
+    .map(gate => match gate {
+      :valid(dbz) => "{dbz}"
+      :missing => "M"
+      :blocked => "B"
+    })
+    .join(" ")
+}
+
+test "the table and the picture match a simple model" (west: [Gate; 4], east: [Gate; 4])
+    with scenarios {
+  with_tool(() => {
+    write_file("west", west_scan(gate_words(west)))
+    write_file("east", east_scan(gate_words(east)))
+    rows = run_with("--gauges gauges --zoom 1 west east").stdout.lines().map(line => Text(line))
+    picture = read_file_bytes("map") else panic("the picture was saved")
+    for column in 0..4 {
+      pixel = codec.hex(picture[picture.size - 12 + 3 * column..][..3])
+      row = rows[4 + column]
+      if expected_rate([west[column], east[3 - column]]) is some(rate) {
+        expect row.ends_with(" {rate.to_fixed(2)}")
+        expect pixel
+          == if rate >= 10 { "ff0000" } else if rate >= 0.5 { "0000ff" } else { "ffffff" }
+      } else {
+        expect row.ends_with(" no data")
+        expect pixel == if column < 2 { "4f4f4f" } else { "303030" }
+      }
+    }
   })
 }
