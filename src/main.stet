@@ -11,6 +11,7 @@ import mosaic/composite { Mosaic }
 import mosaic/grid { Grid }
 import mosaic/rain { Coefficient, RainLaw }
 import picture/painter { Zoom }
+import picture/scale { Scale }
 import ./report
 
 // Merges one time slot's radar scans into a map of rain rates.
@@ -20,7 +21,8 @@ data Options {
   scale: cli.File,       // the color scale
   out: cli.File,         // where to save the picture, as a PPM
   gauges: cli.File?,     // the gauges to print rain rates for
-  zoom: Zoom?,           // how many pixels wide a cell is (default: to fit 800 pixels)
+  blend: Bool,           // shade each band toward the next one's color
+  zoom: Zoom?,           // how many pixels wide a cell is (by default, as many as fit in 800)
   a: Coefficient = 200,  // the multiplier in Z = a R^b
   b: Coefficient = 1.6,  // the exponent in Z = a R^b
 }
@@ -69,6 +71,10 @@ fn choose_zoom(asked: Zoom?, grid: Grid) -> Zoom {
   zoom
 }
 
+fn blend(scale: Scale) -> Scale {
+  scale.blended() catch e { fail Failure.bad_input("with --blend, {e.message()}") }
+}
+
 fn refuse_to_overwrite_input(options: Options) {
   var inputs: List<cli.File> = [options.grid, options.scale]
   inputs.extend(options.scans)
@@ -92,12 +98,13 @@ fn run(options: Options) {
   grid = load(options.grid, grid_file.parse)
   zoom = choose_zoom(options.zoom, grid)
   scale = load(options.scale, scale_file.parse)
+  shades = if options.blend { blend(scale) } else { scale }
   gauges = if options.gauges is some(file) { load(file, gauge_file.parse) } else { [] }
   scan = load_scans(options.scans)
   refuse_to_overwrite_input(options)
 
   mosaic = Mosaic(grid, scan.rays)
-  canvas = painter.paint_map(mosaic, law, scale, zoom)
+  canvas = painter.paint_map(mosaic, law, shades, zoom)
   io.save_with(options.out.path(), add => canvas.write_ppm(add)) catch e {
     fail Failure.write_failed(e.unquoted())
   }

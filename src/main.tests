@@ -108,6 +108,20 @@ test "the picture has a pixel for each cell" with scenarios {
   })
 }
 
+test "--blend shades a cell within its band, and leaves dry air and no data alone" with scenarios {
+  with_tool(() => {
+    write_file("west", west_scan("20 38 B B"))
+    write_file("east", east_scan("-32 M M M"))
+    expect run_with("--zoom 1 --blend west east").exit_code == 0
+    picture = read_file_bytes("map") else panic("the picture was saved")
+    expect codec.hex(picture.last_items(12)) == "0000ff" + "bc00bc" + "303030" + "ffffff"
+
+    write_file("scale", "no-data #909090\nfrom 0 #ffffff\nfrom 1 #000000\nfrom 7 #ffffff\n")
+    expect run_with("--blend west")
+      == refused("with --blend, the color from 2.00 looks too much like no data")
+  })
+}
+
 test "the picture never replaces an input" with scenarios {
   with_tool(() => {
     for input in ["grid", "scale", "gauges", "west", "east"] {

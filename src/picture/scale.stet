@@ -66,3 +66,28 @@ pub fn Scale.band_for(self, rate: Rate) -> Band {
 
   @bands[@bands.partition_point(band => band.from <= rate) - 1]
 }
+
+const shades_per_band = 6
+
+// Returns a finer scale, in which each band shades toward the next one's color. It gets only
+// halfway, so the bounds still show. The first band stays flat, so that all dry air looks the same,
+// and so does the last, which has no next. It fails if a shade comes too close to no data.
+pub fn Scale.blended(self) -> Scale fails ScaleError {
+  var bands = copy @bands
+  for at in 2..@bands.size { bands.append(shades_between(@bands[at - 1], @bands[at])) }
+  Scale(bands, @no_data)
+}
+
+// The shades that follow a band's own color. A band that's too narrow to divide has none.
+fn shades_between(band: Band, next: Band) -> List<Band> {
+  step = (next.from - band.from).div(shades_per_band, :down)
+  if step == 0 { return [] }
+
+  var shades = List<Band>()
+  for shade in 1..shades_per_band {
+    share = 0.5 * F32(shade) / F32(shades_per_band - 1)
+    shades.push(Band { from: band.from + step * shade, color: band.color.mix(next.color, share) })
+  }
+
+  shades
+}

@@ -21,3 +21,36 @@ test "a band that could be taken for either shade of no data is refused" {
   expect Scale([Band { ..dry, color }], dark) fails :looks_like_no_data(0)
   expect Scale([dry, Band { ..heavy, color }], dark) fails :looks_like_no_data(10)
 }
+
+test "a blended band starts with its own color, and gets halfway to the next" {
+  scale = Scale([dry, light, heavy], dark).blended()
+  expect scale.band_for(0.5) == light
+  expect scale.band_for(9.99).color == light.color.mix(heavy.color, 0.5)
+  expect scale.band_for(10) == heavy
+  for hundredths in 50..999 {
+    rate = Rate.units(hundredths)
+    expect scale.band_for(rate).color.red <= scale.band_for(rate + 0.01).color.red
+  }
+}
+
+test "blending leaves the first and last bands flat" {
+  scale = Scale([dry, light, heavy], dark).blended()
+  expect scale.band_for(0.49) == dry
+  expect scale.band_for(1_000_000) == heavy
+}
+
+test "blending keeps every band, however narrow or wide" (bounds: List<Rate>) {
+  var bands: List<Band> = [dry]
+  for from in Set.of(bounds) {
+    if from > 0 { bands.push(Band { from, color: heavy.color }) }
+  }
+
+  scale = Scale(bands, dark).blended()
+  for band in bands { expect scale.band_for(band.from) == band }
+}
+
+test "a blend that passes through the color of no data is refused" {
+  gray = Hatch(Color.from_hex(0x909090))
+  scale = Scale([dry, Band { ..light, color: Color.from_hex(0) }, Band { ..dry, from: 10 }], gray)
+  expect scale.blended() fails :looks_like_no_data(_)
+}
