@@ -10,6 +10,7 @@ import input/scan_file { Scan }
 import mosaic/composite { Mosaic }
 import mosaic/grid { Grid }
 import mosaic/rain { Coefficient, RainLaw }
+import picture/legend
 import picture/painter { Zoom }
 import picture/scale { Scale }
 import ./report
@@ -22,6 +23,7 @@ data Options {
   out: cli.File,         // where to save the picture, as a PPM
   gauges: cli.File?,     // the gauges to print rain rates for
   blend: Bool,           // shade each band toward the next one's color
+  bare: Bool,            // draw only the cells, with no legend
   zoom: Zoom?,           // how many pixels wide a cell is (by default, as many as fit in 800)
   a: Coefficient = 200,  // the multiplier in Z = a R^b
   b: Coefficient = 1.6,  // the exponent in Z = a R^b
@@ -98,13 +100,17 @@ fn run(options: Options) {
   grid = load(options.grid, grid_file.parse)
   zoom = choose_zoom(options.zoom, grid)
   scale = load(options.scale, scale_file.parse)
-  shades = if options.blend { blend(scale) } else { scale }
+  shades = if options.blend { blend(scale) } else { copy scale }
   gauges = if options.gauges is some(file) { load(file, gauge_file.parse) } else { [] }
   scan = load_scans(options.scans)
   refuse_to_overwrite_input(options)
 
   mosaic = Mosaic(grid, scan.rays)
-  canvas = painter.paint_map(mosaic, law, shades, zoom)
+  var canvas = painter.paint_map(mosaic, law, shades, zoom)
+  if not options.bare {
+    canvas = legend.add_legend(canvas, report.slot_name(scan.slot), scale, shades)
+  }
+
   io.save_with(options.out.path(), add => canvas.write_ppm(add)) catch e {
     fail Failure.write_failed(e.unquoted())
   }

@@ -99,12 +99,22 @@ test "a bad file is named, with its line" with scenarios {
   })
 }
 
-test "the picture has a pixel for each cell" with scenarios {
+test "a bare picture has a pixel for each cell" with scenarios {
   pixels: List<u8> = [0, 0, 255, 255, 0, 0, 48, 48, 48, 255, 255, 255]
   with_tool(() => {
-    expect run_with("--zoom 1 west east").exit_code == 0
+    expect run_with("--bare --zoom 1 west east").exit_code == 0
     expect read_file_bytes("map") == concat(["P6\n4 1\n255\n", pixels])
     expect run_with("--zoom 2501 west") == refused("--zoom can be at most 2500 for this grid")
+  })
+}
+
+test "the legend can show any slot" with scenarios {
+  slot = each("0000-01-01T00:00:00Z", "9999-12-31T23:59:59.999Z", "2027-01-07T06:00:00+05:30")
+  with_tool(() => {
+    write_file("west", west_scan("1 1 1 1").replace("2027-01-07T06:00:00Z", slot))
+    expect run_with("--zoom 100 west").exit_code == 0
+    picture = read_file_bytes("map") else panic("the picture was saved")
+    expect picture.starts_with("P6\n4")
   })
 }
 
@@ -112,7 +122,7 @@ test "--blend shades a cell within its band, and leaves dry air and no data alon
   with_tool(() => {
     write_file("west", west_scan("20 38 B B"))
     write_file("east", east_scan("-32 M M M"))
-    expect run_with("--zoom 1 --blend west east").exit_code == 0
+    expect run_with("--bare --zoom 1 --blend west east").exit_code == 0
     picture = read_file_bytes("map") else panic("the picture was saved")
     expect codec.hex(picture.last_items(12)) == "0000ff" + "bc00bc" + "303030" + "ffffff"
 
@@ -143,7 +153,7 @@ test "a picture that can't be saved is an error" with scenarios {
 test "whatever fails, the picture is the old one or the new one" with scenarios {
   with_tool(() => {
     write_file("map", "an earlier picture")
-    check_all_or_nothing("{required} -o map --zoom 1 west east")
+    check_all_or_nothing("{required} -o map --bare --zoom 1 west east")
   })
 }
 
@@ -168,7 +178,8 @@ test "the table and the picture match a simple model" (west: [Gate; 4], east: [G
   with_tool(() => {
     write_file("west", west_scan(gate_words(west)))
     write_file("east", east_scan(gate_words(east)))
-    rows = run_with("--gauges gauges --zoom 1 west east").stdout.lines().map(line => Text(line))
+    rows =
+      run_with("--gauges gauges --bare --zoom 1 west east").stdout.lines().map(line => Text(line))
     picture = read_file_bytes("map") else panic("the picture was saved")
     for column in 0..4 {
       pixel = codec.hex(picture[picture.size - 12 + 3 * column..][..3])

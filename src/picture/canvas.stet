@@ -22,6 +22,22 @@ pub fn Canvas.pixel(self, x: Size, y: Size) -> Color {
   @pixels[y * @width + x]
 }
 
+// Paints as much of a rectangle as is on the canvas. `color_at` counts from the rectangle's corner.
+internal fn Canvas.fill(
+  edit self,
+  left: Int,
+  top: Int,
+  width: Int,
+  height: Int,
+  color_at: fn(Size, Size) -> Color,
+) {
+  for y in max(top, 0)..min(top + height, @height) {
+    for x in max(left, 0)..min(left + width, @width) {
+      @pixels[y * @width + x] = color_at(x - left, y - top)
+    }
+  }
+}
+
 // Passes on a binary PPM file, a piece at a time.
 pub fn Canvas.write_ppm<E>(self, add: fn([u8]) fails E) fails E {
   add("P6\n{@width} {@height}\n255\n")

@@ -1,0 +1,56 @@
+// Just enough of a font for a legend: digits, a time, "mm/h" and "no data".
+import ./canvas { Canvas }
+import ./color { Color }
+
+const dot = 2  // pixels
+const advance = 6 * dot
+internal const text_height = 7 * dot
+
+// Five dots by seven, in rows from the top.
+table glyph(letter: u8) -> Str? {
+  '0'  => ".###. #...# #...# #...# #...# #...# .###."
+  '1'  => "..#.. .##.. ..#.. ..#.. ..#.. ..#.. .###."
+  '2'  => ".###. #...# ....# ...#. ..#.. .#... #####"
+  '3'  => ".###. #...# ....# ..##. ....# #...# .###."
+  '4'  => "...#. ..##. .#.#. #..#. ##### ...#. ...#."
+  '5'  => "##### #.... ####. ....# ....# #...# .###."
+  '6'  => "..##. .#... #.... ####. #...# #...# .###."
+  '7'  => "##### ....# ...#. ..#.. .#... .#... .#..."
+  '8'  => ".###. #...# #...# .###. #...# #...# .###."
+  '9'  => ".###. #...# #...# .#### ....# ...#. .##.."
+  '+'  => "..... ..#.. ..#.. ##### ..#.. ..#.. ....."
+  '-'  => "..... ..... ..... .###. ..... ..... ....."
+  '.'  => "..... ..... ..... ..... ..... .##.. .##.."
+  ':'  => "..... .##.. .##.. ..... .##.. .##.. ....."
+  '/'  => "....# ....# ...#. ..#.. .#... #.... #...."
+  ' '  => "..... ..... ..... ..... ..... ..... ....."
+  'C'  => ".###. #...# #.... #.... #.... #...# .###."
+  'T'  => "##### ..#.. ..#.. ..#.. ..#.. ..#.. ..#.."
+  'U'  => "#...# #...# #...# #...# #...# #...# .###."
+  'a'  => "..... ..... .###. ....# .#### #...# .####"
+  'd'  => "....# ....# .#### #...# #...# #...# .####"
+  'h'  => "#.... #.... ####. #...# #...# #...# #...#"
+  'm'  => "..... ..... ##.#. #.#.# #.#.# #.#.# #.#.#"
+  'n'  => "..... ..... ####. #...# #...# #...# #...#"
+  'o'  => "..... ..... .###. #...# #...# #...# .###."
+  't'  => ".#... .#... ####. .#... .#... .#..# ..##."
+  else => none
+}
+
+internal fn text_width(text: Str) -> Int { text.size * advance }
+
+internal fn draw_text(edit canvas: Canvas, left: Int, top: Int, text: Str, color: Color) {
+  for at, letter in text.bytes {
+    dots = glyph(letter) else panic("a picture's text has only the letters in this font")
+    for index, sign in dots.bytes {
+      if sign != '#' { continue }
+      x = left + at * advance + index % 6 * dot
+      canvas.fill(x, top + index / 6 * dot, dot, dot, (_, _) => color)
+    }
+  }
+}
+
+test "each glyph is five dots by seven" (letter: u8) {
+  dots = glyph(letter) else return
+  expect dots.words().map(row => row.size) == [5; 7]
+}

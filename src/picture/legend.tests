@@ -1,0 +1,52 @@
+import ./scale { Band, Hatch }
+
+const hatch: Hatch = Hatch(Color { red: 48, green: 48, blue: 48 })
+const title = "2027-01-07 06:00:00 UTC"
+
+fn scale_from(bounds: [Rate]) -> Scale {
+  var bands: List<Band> = [Band { from: 0, color: Color { red: 250, green: 250, blue: 250 } }]
+  for at, from in Set.of(bounds).keys() {
+    if from > 0 {
+      bands.push(Band { from, color: Color { red: 255, green: u8(at), blue: 0 } })
+    }
+  }
+
+  Scale(bands, hatch)
+}
+
+fn colors_below(sheet: Canvas, top: Size) -> Set<Color> {
+  var colors = Set<Color>()
+  for y in top..sheet.height {
+    for x in 0..sheet.width { colors.add(sheet.pixel(x, y)) }
+  }
+
+  colors
+}
+
+test "the legend shows every band and no data, and leaves the map as it was" (
+  bounds: [Rate; 6],
+  map_width: u8,
+) {
+  scale = scale_from(bounds)
+  map = Canvas(map_width, 2, (x, y) => Color { red: u8(x), green: u8(y), blue: 99 })
+  sheet = add_legend(map, title, scale, scale)
+  for x in 0..map.width { expect sheet.pixel(x, 1) == map.pixel(x, 1) }
+  expect sheet.pixel(sheet.width - 1, 1) == hatch.color_at(sheet.width - 1, 1)
+
+  shown = colors_below(sheet, map.height)
+  expect scale.bands.all(band => shown.has(band.color))
+  expect shown.has(hatch.ground) and shown.has(hatch.stripe)
+}
+
+test "the legend of a blended map shows its shades" {
+  scale = scale_from([1, 7, 20])
+  shades = scale.blended()
+  shown = colors_below(add_legend(Canvas(1, 1, (_, _) => white), title, scale, shades), 1)
+  expect shades.bands.all(band => shown.has(band.color))
+}
+
+test "a band is labeled with its lower bound, and a full row wraps" {
+  swatches = lay_out(meanings_of(scale_from([0.5, 10, 100.25])), 240)
+  expect swatches.map(swatch => "{swatch.meaning.label()} at {swatch.left},{swatch.row}")
+    == ["0 at 12,0", "0.5 at 72,0", "10 at 132,0", "100.25 at 12,1", "no data at 114,1"]
+}
