@@ -11,6 +11,7 @@ import mosaic/composite { Mosaic }
 import mosaic/grid { Grid }
 import mosaic/rain { Coefficient, RainLaw }
 import picture/legend
+import picture/markers
 import picture/painter { Zoom }
 import picture/scale { Scale }
 import ./report
@@ -23,7 +24,7 @@ data Options {
   out: cli.File,         // where to save the picture, as a PPM
   gauges: cli.File?,     // the gauges to print rain rates for
   blend: Bool,           // shade each band toward the next one's color
-  bare: Bool,            // draw only the cells, with no legend
+  bare: Bool,            // draw only the cells, with no legend or gauges
   zoom: Zoom?,           // how many pixels wide a cell is (by default, as many as fit in 800)
   a: Coefficient = 200,  // the multiplier in Z = a R^b
   b: Coefficient = 1.6,  // the exponent in Z = a R^b
@@ -108,6 +109,10 @@ fn run(options: Options) {
   mosaic = Mosaic(grid, scan.rays)
   var canvas = painter.paint_map(mosaic, law, shades, zoom)
   if not options.bare {
+    for index, gauge in gauges {
+      markers.mark(edit canvas, grid, zoom, gauge.place, index + 1)
+    }
+
     canvas = legend.add_legend(canvas, report.slot_name(scan.slot), scale, shades)
   }
 
