@@ -39,6 +39,15 @@ pub fn Mosaic.new(grid: Grid, rays: [Ray]) -> Mosaic {
     every column, cell in cells { is_maximum(cell, rays, grid, column, row) }
   }
 
+  // Whatever the geometry does, no value is made up: not for a flagged gate, and not for a gap.
+  claim every cells in result.rows {
+    every cell in cells {
+      if cell is :seen(dbz) {
+        any ray in rays { ray.gates.has(:valid(dbz)) }
+      }
+    }
+  }
+
   var rows = List<List<Cell>>()
   for row in 0..grid.rows { rows.push(merge_row(grid, rays, row)) }
   Mosaic { grid, rows }

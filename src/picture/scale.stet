@@ -45,6 +45,15 @@ pub fn Scale.new(bands: [Band], no_data: Hatch) -> Scale fails ScaleError {
     is_permutation(result.bands, bands) and result.no_data == no_data
   }
 
+  // A sound scale is never refused.
+  spec has_zero = any band in bands { band.from == 0 }
+  spec has_no_repeat = every high in 0..bands.size {
+    every low in 0..high { bands[low].from != bands[high].from }
+  }
+
+  spec is_distinct = every band in bands { no_data.stands_out_from(band.color) }
+  claim if has_zero and has_no_repeat and is_distinct { succeeds }
+
   sorted = bands.sorted_by(band => band.from)
   if sorted.is_empty() or sorted[0].from != 0 { fail ScaleError.no_zero_band }
   for at, band in sorted {
