@@ -16,3 +16,29 @@
 4. No data looks clearly different from dry air, and from any rain, however the scale is edited.
 5. A rain rate gets the color of the band with the largest lower bound that isn't above it.
 6. A stronger echo never gives a lower rain rate.
+
+## Other rules
+- A gate that only touches a cell's edge, or overlaps it by less than a millimeter, doesn't cover it.
+- A gate's distance along the ground is its range times the cosine of the elevation. The Earth's
+  curve is ignored, and sweeps at every elevation count alike.
+- Coordinates run from -100,000 to 100,000 km, elevations are between -90° and 90°, and a beam is
+  narrower than 180°.
+- One bad file stops the run, and nothing is saved or printed. To go on without that radar, leave its
+  file out.
+- A scan with no `end` line is refused, since it may have been cut short. One with no sweeps, from a
+  radar that's down, is accepted.
+- A number such as -99 or -999 is refused as a gate, and isn't read as missing or as dry.
+- Scans from different slots are refused.
+- A rate is rounded to 0.01 mm/h before its band is chosen, so the picture agrees with the table.
+  Rates aren't capped for hail.
+- `-a` and `-b` have to be above 0, and are refused if 100 dBZ would give more than about 9e16 mm/h.
+- A cell includes its west and south edges, so a gauge on the grid's east or north edge is off the map.
+- Two bands can't have the same lower bound.
+- The stripes of no data are a shade of its color, and every band has to stand out from both. With
+  `--blend`, so does every blended shade.
+- `--blend` splits a band into six shades, which get halfway to the next band's color. It leaves the
+  first band, the last, and any that's narrower than 0.06 mm/h flat.
+- A map is at most 10,000 pixels each way. If it's narrower than its legend, the space beside it is
+  drawn as no data.
+- Markers are drawn over the cells around a gauge. `--bare` shows them all.
+- The picture replaces the `--out` file, unless that's one of the inputs.

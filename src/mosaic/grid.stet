@@ -9,7 +9,7 @@ pub type Length = Coordinate where it > 0
 
 pub data Place { east: Coordinate, north: Coordinate }
 
-// The whole mosaic and its picture are held in memory, which this keeps to about 2 GB.
+// The whole mosaic and its picture are held in memory, which this keeps to about 1.5 GB.
 pub const max_side = 10_000
 pub type Side = Int where 1 <= it <= max_side
 
