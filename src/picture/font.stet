@@ -37,6 +37,8 @@ table glyph(letter: u8) -> Str? {
   else => none
 }
 
+internal fn can_draw(text: Str) -> Bool { text.bytes.all(letter => glyph(letter) is not none) }
+
 internal fn text_width(text: Str) -> Int { text.size * advance }
 
 internal fn draw_text(edit canvas: Canvas, left: Int, top: Int, text: Str, color: Color) {

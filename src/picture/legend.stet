@@ -4,7 +4,7 @@ pub module
 import mosaic/rain { Rate }
 import ./canvas { Canvas }
 import ./color { Color, black, white }
-import ./font { draw_text, text_height, text_width }
+import ./font { can_draw, draw_text, text_height, text_width }
 import ./scale { Scale }
 
 // In pixels.
@@ -33,6 +33,8 @@ fn Meaning.width(self) -> Int { max(min_swatch_width, text_width(@label()) + gap
 
 // `scale` has the bands to label, and `shades` is the scale that the map was painted with.
 pub fn add_legend(map: Canvas, title: Str, scale: Scale, shades: Scale) -> Canvas {
+  require can_draw(title)
+
   meanings = meanings_of(scale)
   heading_width = text_width(title) + 2 * margin + text_width(unit)
   widest = meanings.map(meaning => meaning.width()).max() else panic("no data is always there")
