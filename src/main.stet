@@ -113,6 +113,7 @@ fn run(options: Options) {
       markers.mark(edit canvas, grid, zoom, gauge.place, index + 1)
     }
 
+    // allow(slow-guard): it checks one short title, once.
     canvas = legend.add_legend(canvas, report.slot_name(scan.slot), scale, shades)
   }
 
