@@ -1,5 +1,8 @@
+import random
 import ./grid { Coordinate }
+import ./model { Beam }
 import ./ray { Sweep }
+import ./scenes { random_radar, random_scene }
 
 // One row of four cells, each 1 km square.
 const strip = Grid { southwest: Place { east: 0, north: 0 }, cell_size: 1, columns: 4, rows: 1 }
@@ -34,4 +37,54 @@ test "a place has its cell's value" {
   expect mosaic.cell_at(Place { east: 1.5, north: 0.2 }) == :seen(45)
   expect mosaic.cell_at(Place { east: 2, north: 0.2 }) == :no_data
   expect mosaic.cell_at(Place { east: 4, north: 0.2 }) is none
+}
+
+fn mosaic_of(grid: Grid, beams: [Beam]) -> Mosaic {
+  Mosaic(grid, beams.map(beam => Ray(beam.sweep, beam.azimuth, beam.gates)))
+}
+
+// The cells that differ from the model's.
+fn wrong_cells(grid: Grid, beams: [Beam]) -> List<Position> {
+  var wrong = List<Position>()
+  for row, cells in mosaic_of(grid, beams).rows {
+    for column, cell in cells {
+      position = Position { column, row }
+      if not model.is_right(cell, beams, grid, position) { wrong.push(position) }
+    }
+  }
+
+  wrong
+}
+
+test "a mosaic of several radars and sweeps matches the model, on any grid" (seed: u64) {
+  scene = random_scene(seed)
+  expect wrong_cells(scene.grid, scene.beams()) == []
+}
+
+test "so does one that's as long as a grid may be" {
+  var rng = random.new(1)
+  (columns, rows) = each((10_000, 1), (1, 10_000))
+  grid = Grid { southwest: Place { east: 90_000, north: -90_000 }, cell_size: 0.037, columns, rows }
+  beams = random_radar(edit rng, grid)
+  expect mosaic_of(grid, beams).count_no_data() < 9000
+  expect wrong_cells(grid, beams) == []
+}
+
+// Without this, the scenes could all come to miss their grids, and the model would still agree.
+test "the scenes have gaps, and cells where radars disagree" {
+  var cells = 0, gaps = 0, disputed = 0
+  for seed in 0..100 {
+    scene = random_scene(u64(seed))
+    mosaics = scene.radars.map(beams => mosaic_of(scene.grid, beams))
+    for row in 0..scene.grid.rows {
+      for column in 0..scene.grid.columns {
+        seen = mosaics.map(mosaic => mosaic.rows[row][column]).filter(cell => cell is :seen(_))
+        cells += 1
+        if seen.is_empty() { gaps += 1 } else if Set.of(seen).size > 1 { disputed += 1 }
+      }
+    }
+  }
+
+  expect gaps > cells / 10
+  expect disputed > cells / 10
 }

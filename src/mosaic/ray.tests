@@ -1,3 +1,5 @@
+import ./scenes { random_scene }
+
 // Cells of 1 km, from -4 to 4 km both ways.
 const square = Grid { southwest: Place { east: -4, north: -4 }, cell_size: 1, columns: 8, rows: 8 }
 
@@ -124,6 +126,27 @@ test "a gate covers each cell that it has a point in, and none that it's clear o
           expect points.any(point => is_within(point, column, row, gap))
         } else {
           expect not points.any(point => is_within(point, column, row, -0.000002))
+        }
+      }
+    }
+  }
+}
+
+// A mosaic only shows each cell's strongest gate, so this looks at the weaker ones too.
+test "each cell gets just the gates that the model gives it, on any grid" (seed: u64) {
+  scene = random_scene(seed)
+  for beam in scene.beams() {
+    ray = Ray(beam.sweep, beam.azimuth, beam.gates)
+    for row in 0..scene.grid.rows {
+      near = ray.columns_near(scene.grid, row)
+      for column in 0..scene.grid.columns {
+        position = Position { column, row }
+        span = ray.gates_over(scene.grid, position)
+        allowed = beam.may_cover(scene.grid, position)
+        for gate in span.first..span.end { expect allowed.has(gate) }
+        for gate in beam.must_cover(scene.grid, position) {
+          expect span.first <= gate < span.end
+          expect near.first <= column < near.end
         }
       }
     }
