@@ -16,14 +16,30 @@ pub fn summary(slot: Moment, mosaic: Mosaic) -> Text {
 }
 
 pub fn gauge_table(gauges: [Gauge], mosaic: Mosaic, law: RainLaw) -> Text {
+  unicode.format_table(gauge_rows(gauges, mosaic, law), [:right, :left, :right, :right])
+}
+
+fn gauge_rows(gauges: [Gauge], mosaic: Mosaic, law: RainLaw) -> List<List<Text>> {
+  // Below the heading, each gauge has a row, with its number, its name and its own cell's values.
+  claim result.size == gauges.size + 1
+  claim every index, gauge in gauges {
+    cell = mosaic.cell_at(gauge.place)
+    result[index + 1] == ["{index + 1}", gauge.name, dbz_text(cell), rate_text(cell, law)]
+  }
+
   var rows: List<List<Text>> = [["#", "gauge", "dBZ", "mm/h"]]
   for index, gauge in gauges {
     cell = mosaic.cell_at(gauge.place)
-    dbz = if cell is some(:seen(value)) { value.text() } else { "-" }
-    rows.push(["{index + 1}", gauge.name, dbz, rate_text(cell, law)])
+    rows.push(["{index + 1}", gauge.name, dbz_text(cell), rate_text(cell, law)])
   }
 
-  unicode.format_table(rows, [:right, :left, :right, :right])
+  rows
+}
+
+fn dbz_text(cell: Cell?) -> Text {
+  claim if cell is some(:seen(dbz)) { result == dbz.text() } else { result == "-" }
+
+  if cell is some(:seen(dbz)) { dbz.text() } else { "-" }
 }
 
 fn rate_text(cell: Cell?, law: RainLaw) -> Text {

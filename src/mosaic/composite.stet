@@ -83,10 +83,32 @@ fn add_ray(edit cells: [Cell], ray: Ray, grid: Grid, row: Size) {
 
 // Returns the cell that a place is in, or none if it's off the map.
 pub fn Mosaic.cell_at(self, place: Place) -> Cell? {
+  claim every row, cells in @rows {
+    every column, cell in cells {
+      if @grid.is_in_cell(place, column, row) { result == cell }
+    }
+  }
+
+  claim (result is not none) == any row in 0..@grid.rows {
+    any column in 0..@grid.columns { @grid.is_in_cell(place, column, row) }
+  }
+
   position = try @grid.locate(place)
+  prove @grid.is_in_cell(place, position.column, position.row)
   @rows[position.row][position.column]
 }
 
 pub fn Mosaic.count_no_data(self) -> Int {
+  // It counts every cell of the grid that wasn't seen, and no other.
+  spec seen = @rows.sum(cells => cells.count(cell => cell is :seen(_)))
+  claim result == @grid.columns * @grid.rows - seen
+
+  // The summary never says that all was seen when there's a gap.
+  claim (result == 0) == every cells in @rows { not cells.has(:no_data) }
+
+  prove every cells in @rows {
+    (cells.count(cell => cell is :no_data) == 0) == not cells.has(:no_data)
+  }
+
   @rows.sum(cells => cells.count(cell => cell is :no_data))
 }

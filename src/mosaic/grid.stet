@@ -21,8 +21,14 @@ pub fn Grid.has(self, position: Position) -> Bool {
   position.column < @columns and position.row < @rows
 }
 
-// Returns the cell that a place is in, or none if it's off the map. A cell includes its west and
-// south edges.
+// Whether a place is in a cell, which includes its west and south edges.
+pub spec fn Grid.is_in_cell(self, place: Place, column: Int, row: Int) -> Bool {
+  size = @cell_size.units
+  0 <= place.east.units - @southwest.east.units - column * size < size
+    and 0 <= place.north.units - @southwest.north.units - row * size < size
+}
+
+// Returns the cell that a place is in, or none if it's off the map.
 pub fn Grid.locate(self, place: Place) -> Position? {
   spec x = place.east.units - @southwest.east.units
   spec y = place.north.units - @southwest.north.units
@@ -30,6 +36,12 @@ pub fn Grid.locate(self, place: Place) -> Position? {
   claim (result is not none) == (0 <= x < @columns * size and 0 <= y < @rows * size)
   claim if result is some(cell) {
     @has(cell) and 0 <= x - cell.column * size < size and 0 <= y - cell.row * size < size
+  }
+
+  claim every row in 0..@rows {
+    every column in 0..@columns {
+      @is_in_cell(place, column, row) == (result == Position { column, row })
+    }
   }
 
   column = (place.east.units - @southwest.east.units).floor_div(@cell_size.units)
