@@ -82,13 +82,63 @@ const shades_per_band = 6
 // halfway, so the bounds still show. The first band stays flat, so that all dry air looks the same,
 // and so does the last, which has no next. It fails if a shade comes too close to no data.
 pub fn Scale.blended(self) -> Scale fails ScaleError {
+  // No data looks the same, and a rate on a band's bound keeps that band's own color.
+  claim if succeeds { result.no_data == @no_data }
+  claim if succeeds {
+    every band in @bands { result.band_for(band.from) == band }
+  }
+
+  // The first band and the last stay flat.
+  claim if succeeds {
+    every rate: Rate {
+      if not @is_inner(rate) { result.band_for(rate) == @band_for(rate) }
+    }
+  }
+
   var bands = copy @bands
-  for at in 2..@bands.size { bands.append(shades_between(@bands[at - 1], @bands[at])) }
-  Scale(bands, @no_data)
+  for at in 2..@bands.size {
+    invariant every band in @bands { bands.has(band) }
+    invariant every band in bands { @bands.has(band) or @is_inner(band.from) }
+
+    bands.append(shades_between(@bands[at - 1], @bands[at]))
+  }
+
+  finer = Scale(bands, @no_data)
+  prove every rate: Rate {
+    if not @is_inner(rate) { finer.band_for(rate) == @band_for(rate) }
+  } by {
+    outer_bands_stay_flat(self, finer, rate)
+  }
+
+  finer
+}
+
+// Whether a rate is in neither the first band nor the last.
+pub spec fn Scale.is_inner(self, rate: Rate) -> Bool {
+  @bands.size > 1 and @bands[1].from <= rate < @bands[@bands.size - 1].from
+}
+
+proof fn outer_bands_stay_flat(scale: Scale, finer: Scale, rate: Rate) {
+  require every band in scale.bands { finer.bands.has(band) }
+  require every band in finer.bands { scale.bands.has(band) or scale.is_inner(band.from) }
+  require not scale.is_inner(rate)
+
+  claim finer.band_for(rate) == scale.band_for(rate)
+
+  own = scale.band_for(rate)
+  shade = finer.band_for(rate)
+  prove finer.bands.has(own) and own.from <= shade.from
+  prove not scale.is_inner(shade.from)
+  prove scale.bands.has(shade)
+  prove shade.from == own.from
 }
 
 // The shades that follow a band's own color. A band that's too narrow to divide has none.
 fn shades_between(band: Band, next: Band) -> List<Band> {
+  require band.from < next.from
+
+  claim every shade in result { band.from < shade.from < next.from }
+
   step = (next.from - band.from).div(shades_per_band, :down)
   if step == 0 { return [] }
 

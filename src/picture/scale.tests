@@ -39,6 +39,16 @@ test "blending leaves the first and last bands flat" {
   expect scale.band_for(1_000_000) == heavy
 }
 
+test "a band of 0.06 mm/h gets six even shades, and a narrower one stays flat" {
+  shades = Scale([dry, light, Band { ..heavy, from: 0.56 }], dark).blended()
+  for step, share in [F32(0), 0.1, 0.2, 0.3, 0.4, 0.5] {
+    expect shades.band_for(0.5 + Rate.units(step)).color == light.color.mix(heavy.color, share)
+  }
+
+  narrow = Scale([dry, light, Band { ..heavy, from: 0.55 }], dark)
+  expect narrow.blended().bands == narrow.bands
+}
+
 test "blending keeps every band, however narrow or wide" (bounds: List<Rate>) {
   var bands: List<Band> = [dry]
   for from in Set.of(bounds) {
