@@ -5,12 +5,32 @@ import ./color { Color }
 
 // x counts from the left, and y from the top.
 pub type Canvas { pub readonly width: Size, pub readonly height: Size, pixels: List<Color> }
+  claim @pixels.size == @width * @height
 
 internal fn Canvas.new(width: Size, height: Size, color_at: fn(Size, Size) -> Color) -> Canvas {
+  claim result.width == width and result.height == height
+  claim every y in 0..height {
+    every x in 0..width { result.pixel(x, y) == color_at(x, y) }
+  }
+
   var pixels = List<Color>()
   pixels.reserve(width * height)
   for y in 0..height {
-    for x in 0..width { pixels.push(color_at(x, y)) }
+    invariant pixels.size == y * width
+    invariant every row in 0..y {
+      every column in 0..width { pixels[row * width + column] == color_at(column, row) }
+    }
+
+    for x in 0..width {
+      invariant pixels.size == y * width + x
+      invariant every row in 0..y {
+        every column in 0..width { pixels[row * width + column] == color_at(column, row) }
+      }
+
+      invariant every column in 0..x { pixels[y * width + column] == color_at(column, y) }
+
+      pixels.push(color_at(x, y))
+    }
   }
 
   Canvas { width, height, pixels }

@@ -36,6 +36,8 @@ pub fn Hatch.color_at(self, x: Size, y: Size) -> Color {
 }
 
 pub fn Hatch.stands_out_from(self, color: Color) -> Bool {
+  claim result == every shade in [@ground, @stripe] { shade.stands_out_from(color) }
+
   @ground.stands_out_from(color) and @stripe.stands_out_from(color)
 }
 
