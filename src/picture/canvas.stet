@@ -42,6 +42,27 @@ pub fn Canvas.pixel(self, x: Size, y: Size) -> Color {
   @pixels[y * @width + x]
 }
 
+internal fn Canvas.set_pixel(edit self, x: Size, y: Size, color: Color) {
+  require x < @width, y < @height
+
+  claim @width == old @width and @height == old @height
+  claim every row in 0..@height {
+    every column in 0..@width {
+      @pixel(column, row)
+        == if column == x and row == y { color } else { (old self).pixel(column, row) }
+    }
+  }
+
+  @pixels[y * @width + x] = color
+}
+
+// Whether the two are the same size, and are alike in all the rows above `top`.
+pub spec fn Canvas.is_same_above(self, other: Canvas, top: Int) -> Bool {
+  @width == other.width and @height == other.height and every y in 0..min(top, @height) {
+    every x in 0..@width { @pixel(x, y) == other.pixel(x, y) }
+  }
+}
+
 // Paints as much of a rectangle as is on the canvas. `color_at` counts from the rectangle's corner.
 internal fn Canvas.fill(
   edit self,
@@ -51,9 +72,15 @@ internal fn Canvas.fill(
   height: Int,
   color_at: fn(Size, Size) -> Color,
 ) {
+  claim @is_same_above(old self, top)
+
   for y in max(top, 0)..min(top + height, @height) {
+    invariant @is_same_above(old self, top)
+
     for x in max(left, 0)..min(left + width, @width) {
-      @pixels[y * @width + x] = color_at(x - left, y - top)
+      invariant @is_same_above(old self, top)
+
+      @set_pixel(x, y, color_at(x - left, y - top))
     }
   }
 }

@@ -42,9 +42,15 @@ internal fn can_draw(text: Str) -> Bool { text.bytes.all(letter => glyph(letter)
 internal fn text_width(text: Str) -> Int { text.size * advance }
 
 internal fn draw_text(edit canvas: Canvas, left: Int, top: Int, text: Str, color: Color) {
+  claim canvas.is_same_above(old canvas, top)
+
   for at, letter in text.bytes {
+    invariant canvas.is_same_above(old canvas, top)
+
     dots = glyph(letter) else panic("a picture's text has only the letters in this font")
     for index, sign in dots.bytes {
+      invariant canvas.is_same_above(old canvas, top)
+
       if sign != '#' { continue }
       x = left + at * advance + index % 6 * dot
       canvas.fill(x, top + index / 6 * dot, dot, dot, (_, _) => color)

@@ -20,7 +20,7 @@ const unit = "mm/h"
 type Meaning = rates(from: Rate, to: Rate?) | no_data
 
 // `left` is in pixels, and `row` counts the legend's rows of swatches.
-data Swatch { meaning: Meaning, left: Int, row: Int }
+data Swatch { meaning: Meaning, left: Int, row: Size }
 
 fn Meaning.label(self) -> Text {
   match self {
@@ -34,6 +34,15 @@ fn Meaning.width(self) -> Int { max(min_swatch_width, text_width(@label()) + gap
 // `scale` has the bands to label, and `shades` is the scale that the map was painted with.
 pub fn add_legend(map: Canvas, title: Str, scale: Scale, shades: Scale) -> Canvas {
   require can_draw(title)
+
+  // The map is left as it was, and any space beside it is drawn as no data.
+  claim result.width >= map.width and result.height >= map.height
+  claim every y in 0..map.height {
+    every x in 0..result.width {
+      result.pixel(x, y)
+        == if x < map.width { map.pixel(x, y) } else { scale.no_data.color_at(x, y) }
+    }
+  }
 
   meanings = meanings_of(scale)
   heading_width = text_width(title) + 2 * margin + text_width(unit)
@@ -51,10 +60,13 @@ pub fn add_legend(map: Canvas, title: Str, scale: Scale, shades: Scale) -> Canva
     if x < map.width { map.pixel(x, y) } else { scale.no_data.color_at(x, y) }
   })
 
+  spec blank = sheet
   sheet.fill(0, map.height, width, 1, (_, _) => black)
   draw_text(edit sheet, margin, heading_top, unit, black)
   draw_text(edit sheet, width - margin - text_width(title), heading_top, title, black)
   for swatch in swatches {
+    invariant sheet.is_same_above(blank, map.height)
+
     draw_swatch(edit sheet, swatch, swatches_top + swatch.row * row_height, shades)
   }
 
@@ -89,6 +101,8 @@ fn lay_out(meanings: [Meaning], width: Int) -> List<Swatch> {
 
 // The label is below the swatch's left edge, which is where its band starts.
 fn draw_swatch(edit sheet: Canvas, swatch: Swatch, top: Int, shades: Scale) {
+  claim sheet.is_same_above(old sheet, top - 1)
+
   Swatch { meaning, left, .. } = swatch
   width = meaning.width()
   sheet.fill(left, top - 1, width + 1, swatch_height + 2, (_, _) => black)

@@ -50,3 +50,22 @@ test "a band is labeled with its lower bound, and a full row wraps" {
   expect swatches.map(swatch => "{swatch.meaning.label()} at {swatch.left},{swatch.row}")
     == ["0 at 12,0", "0.5 at 72,0", "10 at 132,0", "100.25 at 12,1", "no data at 114,1"]
 }
+
+test "each swatch has the color of the band that's named below it" {
+  scale = scale_from([20, 0.5, 7])
+  sheet = add_legend(Canvas(400, 1, (_, _) => white), title, scale, scale)
+  for at, label in ["0", "0.5", "7", "20"] {
+    left = 12 + 60 * at
+    for x in 1..60 { expect sheet.pixel(left + x, 45) == scale.bands[at].color }
+    expect has_label(sheet, left, 61, label)
+  }
+
+  for x in 277..366 { expect [hatch.ground, hatch.stripe].has(sheet.pixel(x, 45)) }
+  expect has_label(sheet, 276, 61, "no data")
+}
+
+fn has_label(sheet: Canvas, left: Size, top: Size, text: Str) -> Bool {
+  var label = Canvas(text_width(text + " "), text_height, (_, _) => white)
+  draw_text(edit label, 0, 0, text, black)
+  label == Canvas(label.width, label.height, (x, y) => sheet.pixel(left + x, top + y))
+}
