@@ -40,5 +40,6 @@
   first band, the last, and any that's narrower than 0.06 mm/h flat.
 - A map is at most 10,000 pixels each way. If it's narrower than its legend, the space beside it is
   drawn as no data.
-- Markers are drawn over the cells around a gauge. `--bare` shows them all.
+- Markers are drawn over the cells around a gauge, and `--bare` shows them all. The inside of a ring
+  always shows the map, even where that cuts into a close neighbor's ring or number.
 - The picture replaces the `--out` file, unless that's one of the inputs.

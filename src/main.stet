@@ -109,9 +109,7 @@ fn run(options: Options) {
   mosaic = Mosaic(grid, scan.rays)
   var canvas = painter.paint_map(mosaic, law, shades, zoom)
   if not options.bare {
-    for index, gauge in gauges {
-      markers.mark(edit canvas, grid, zoom, gauge.place, index + 1)
-    }
+    markers.mark(edit canvas, grid, zoom, gauges.map(gauge => gauge.place))
 
     // allow(slow-guard): it checks one short title, once.
     canvas = legend.add_legend(canvas, report.slot_name(scan.slot), scale, shades)

@@ -1,6 +1,10 @@
 // These tests run the real main on a simulated machine.
 import codec
-import mosaic/echo { Gate }
+import random
+import mosaic/echo { Cell, Decibels, Gate }
+import mosaic/grid { Coordinate, Position }
+import mosaic/model { Beam }
+import mosaic/scenes { Scene, random_scene }
 import server/scenarios {
   CommandResult, check_all_or_nothing, read_file, read_file_bytes, run_command, write_file,
 }
@@ -194,4 +198,158 @@ test "the table and the picture match a simple model" (west: [Gate; 4], east: [G
       }
     }
   })
+}
+
+// Writes a scene's grid and scans, and returns the scans' names.
+fn write_scene(scene: Scene) -> Text {
+  Grid { southwest, cell_size, columns, rows } = scene.grid
+  corner = "southwest {southwest.east} {southwest.north}"
+  write_file("grid", "{corner}\ncell {cell_size}\ncolumns {columns}\nrows {rows}\n")
+
+  var names = ""
+  for number, beams in scene.radars {
+    write_file("radar{number}", radar_text(beams))
+    names.add(" radar{number}")
+  }
+
+  names
+}
+
+fn radar_text(beams: [Beam]) -> Text {
+  site = beams[0].sweep.site
+  var text = "slot 2027-01-07T06:00:00Z\nsite {site.east} {site.north}\n", last_header = ""
+  for beam in beams {
+    sweep = beam.sweep
+    header = "sweep elevation {sweep.elevation} beam {sweep.beam_width} start {sweep.start}"
+      + " length {sweep.gate_length} gates {beam.gates.size}\n"
+    if header != last_header { text.add(header) }
+    text.add("ray {beam.azimuth} {gate_words(beam.gates)}\n")
+    last_header = header
+  }
+
+  text + "end\n"
+}
+
+// Writes up to 12 gauges, each somewhere in a cell or just off the map, and returns their cells.
+fn write_gauges(grid: Grid, seed: u64) -> List<Position?> {
+  var rng = random.new(seed), text = "", positions = List<Position?>()
+  size = grid.cell_size.units
+  for _ in 0..rng.between(1, 12) {
+    (column, row) = (rng.between(-1, grid.columns), rng.between(-1, grid.rows))
+    east = grid.southwest.east + Coordinate.units(column * size + rng.below(size))
+    north = grid.southwest.north + Coordinate.units(row * size + rng.below(size))
+    text.add("{east} {north} Weir\n")
+    is_on_map = 0 <= column < grid.columns and 0 <= row < grid.rows
+    positions.push(if is_on_map { Position { column, row } } else { none })
+  }
+
+  write_file("gauges", text)
+  positions
+}
+
+// A saved picture of a grid that has `rows` rows, at `zoom` pixels a cell.
+data Picture { width: Int, pixels: List<u8>, rows: Int, zoom: Int }
+
+fn read_picture(rows: Int, zoom: Int) -> Picture {
+  file = read_file_bytes("map") else panic("the picture was saved")
+  [_, width, height, ..] = file.first_items(20).words().list() else panic("a PPM has a header")
+  (across, down) = (width.to_int() else panic("a width"), height.to_int() else panic("a height"))
+  pixels = file.strip_prefix("P6\n{across} {down}\n255\n") else panic("the header is a PPM's")
+  expect pixels.size == 3 * across * down
+  Picture { width: across, pixels, rows, zoom }
+}
+
+fn Picture.rgb(self, x: Int, y: Int) -> [u8] { @pixels[3 * (y * @width + x)..][..3] }
+
+fn Picture.middle(self, cell: Position) -> (Int, Int) {
+  (cell.column * @zoom + @zoom / 2, (@rows - 1 - cell.row) * @zoom + @zoom / 2)
+}
+
+// What a reader makes of the middle of a cell, going by `scale_text`.
+fn Picture.reading(self, cell: Position) -> Str {
+  (x, y) = @middle(cell)
+  match codec.hex(@rgb(x, y)) {
+    "303030" | "4f4f4f" => "no data"
+    "ffffff" => "dry"
+    "0000ff" => "light"
+    "ff0000" => "heavy"
+    else => "not in the scale"
+  }
+}
+
+// What the model has in the table's last column for a cell.
+fn expected_words(cell: Cell) -> Text {
+  :seen(dbz) = cell else return "no data"
+  (expected_rate([:valid(dbz)]) else panic("the gate is valid")).to_fixed(2)
+}
+
+// The reading that goes with the words in that column.
+fn reading_for(words: Str) -> Str {
+  rate = words.to_float() else return words
+  if rate >= 10 { "heavy" } else if rate >= 0.5 { "light" } else { "dry" }
+}
+
+// Runs the command with and without --bare, and checks both pictures and the table.
+fn check_scene(scene: Scene, seed: u64, zoom: Int, options: Str) {
+  grid = scene.grid
+  beams = scene.beams()
+  gauges = write_gauges(grid, seed)
+  arguments = "--gauges gauges {options}{write_scene(scene)}"
+
+  // The bare picture is the model's, and the summary counts its gaps.
+  printed = run_with("--bare {arguments}")
+  bare = read_picture(grid.rows, zoom)
+  var gaps = 0
+  for row in 0..grid.rows {
+    for column in 0..grid.columns {
+      position = Position { column, row }
+      expect model.right_values(beams, grid, position)
+        .any(cell => reading_for(expected_words(cell)) == bare.reading(position))
+      if bare.reading(position) == "no data" { gaps += 1 }
+    }
+  }
+
+  lines = printed.stdout.lines()
+  expect lines[1] == "Cells with no data: {gaps} of {grid.columns * grid.rows}"
+  expect lines.size == 4 + gauges.size
+
+  // Each row of the table is the model's, and the usual picture shows the same inside the ring.
+  expect run_with(arguments) == printed
+  usual = read_picture(grid.rows, zoom)
+  for index, gauge in gauges {
+    words = lines[4 + index].words().list()
+    expect words[..2] == ["{index + 1}", "Weir"]
+    rate = words[3..].join(" ")
+    if gauge is some(position) {
+      cell: Cell = if Decibels.read(words[2]) is some(dbz) { :seen(dbz) } else { :no_data }
+      expect model.right_values(beams, grid, position).has(cell)
+      expect rate == expected_words(cell)
+      expect usual.reading(position) == reading_for(rate)
+    } else {
+      expect (words[2], rate) == ("-", "off the map")
+    }
+  }
+
+  // The usual picture's map is the bare one, beyond the reach of a ring and a tag of two digits.
+  middles = gauges.filter_map(gauge => gauge.map(position => usual.middle(position)))
+  for y in 0..grid.rows * zoom {
+    for x in 0..bare.width {
+      if usual.rgb(x, y) == bare.rgb(x, y) { continue }
+      expect middles.any(((east, south)) => (x - east).abs() <= 35 and (y - south).abs() <= 18)
+    }
+  }
+}
+
+type SmallZoom = Int where 1 <= it <= 20
+
+test "the usual picture and the table agree with each other and the model" (
+  seed: u64,
+  zoom: SmallZoom,
+) with scenarios {
+  with_tool(() => check_scene(random_scene(seed), seed +% 1, zoom, "--zoom {zoom}"))
+}
+
+test "they do at the default zoom too" with scenarios {
+  scene = random_scene(1)
+  with_tool(() => check_scene(scene, 1, 800 / max(scene.grid.columns, scene.grid.rows), ""))
 }

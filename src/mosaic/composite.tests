@@ -49,7 +49,7 @@ fn wrong_cells(grid: Grid, beams: [Beam]) -> List<Position> {
   for row, cells in mosaic_of(grid, beams).rows {
     for column, cell in cells {
       position = Position { column, row }
-      if not model.is_right(cell, beams, grid, position) { wrong.push(position) }
+      if not model.right_values(beams, grid, position).has(cell) { wrong.push(position) }
     }
   }
 

@@ -96,12 +96,11 @@ fn echoes(beams: [Beam], cover: fn(Beam) -> List<Int>) -> List<Dbz> {
   gates.filter_map(gate => if gate is :valid(dbz) { dbz } else { none })
 }
 
-// Whether a cell holds what it should. Only one value does, unless rounding decides a gate's cover.
-pub fn is_right(cell: Cell, beams: [Beam], grid: Grid, position: Position) -> Bool {
+// What a cell may hold. That's a single value, unless rounding decides whether a gate covers it.
+pub fn right_values(beams: [Beam], grid: Grid, position: Position) -> List<Cell> {
   certain = echoes(beams, beam => beam.must_cover(grid, position))
   possible = echoes(beams, beam => beam.may_cover(grid, position))
-  match cell {
-    :no_data => certain.is_empty()
-    :seen(dbz) => possible.has(dbz) and certain.all(other => other <= dbz)
-  }
+  var values = possible.filter(dbz => certain.all(other => other <= dbz)).map(dbz => Cell.seen(dbz))
+  if certain.is_empty() { values.push(:no_data) }
+  values
 }

@@ -3,7 +3,7 @@ pub module
 
 import mosaic/grid { Grid, Place }
 import ./canvas { Canvas }
-import ./color { black, white }
+import ./color { Color, black, white }
 import ./font { draw_text, text_height, text_width }
 import ./painter { Zoom }
 
@@ -12,14 +12,52 @@ const inner_radius = 4
 const outer_radius = 7
 const padding = 2
 
-// Draws a ring around the middle of a place's cell, and a number beside it. The ring is hollow, so
-// that the cell's own color shows. A place that's off the map gets no marker.
-pub fn mark(edit map: Canvas, grid: Grid, zoom: Zoom, place: Place, number: Size) {
-  position = grid.locate(place) else return
-  x = position.column * zoom + zoom / 2
-  y = (grid.rows - 1 - position.row) * zoom + zoom / 2
-  draw_ring(edit map, x, y)
-  draw_tag(edit map, x, y, "{number}")
+data Pixel { x: Size, y: Size, color: Color }
+
+// Draws a ring around the middle of each place's cell, with its number in the list beside it. The
+// ring is hollow, so that the cell's own color shows. A place that's off the map gets no marker.
+pub fn mark(edit map: Canvas, grid: Grid, zoom: Zoom, places: [Place]) {
+  require map.width == grid.columns * zoom, map.height == grid.rows * zoom
+
+  // Markers may overlap, and a neighbor's white rim inside a ring would pass for dry air.
+  var kept = List<Pixel>()
+  for place in places {
+    (x, y) = middle_of(grid, zoom, place) else continue
+    kept.append(hollow_at(map, x, y))
+  }
+
+  for index, place in places {
+    (x, y) = middle_of(grid, zoom, place) else continue
+    draw_ring(edit map, x, y)
+    draw_tag(edit map, x, y, "{index + 1}")
+  }
+
+  for pixel in kept { map.set_pixel(pixel.x, pixel.y, pixel.color) }
+}
+
+// The pixel in the middle of a place's cell, or none if it's off the map.
+fn middle_of(grid: Grid, zoom: Zoom, place: Place) -> (Size, Size)? {
+  position = try grid.locate(place)
+  (position.column * zoom + zoom / 2, (grid.rows - 1 - position.row) * zoom + zoom / 2)
+}
+
+// The pixels that a ring around this one leaves showing.
+fn hollow_at(map: Canvas, x: Size, y: Size) -> List<Pixel> {
+  var pixels = List<Pixel>()
+  for row in max(y - inner_radius, 0)..min(y + inner_radius, map.height) {
+    for column in max(x - inner_radius, 0)..min(x + inner_radius, map.width) {
+      if is_in_hollow(column - x, row - y) {
+        pixels.push(Pixel { x: column, y: row, color: map.pixel(column, row) })
+      }
+    }
+  }
+
+  pixels
+}
+
+// Whether a pixel's distance from the middle rounds to less than `inner_radius`.
+fn is_in_hollow(across: Int, down: Int) -> Bool {
+  across * across + down * down <= inner_radius * (inner_radius - 1)
 }
 
 // It's black with a white rim, to show on any color.
@@ -27,7 +65,7 @@ fn draw_ring(edit map: Canvas, x: Int, y: Int) {
   for down in -outer_radius..=outer_radius {
     for across in -outer_radius..=outer_radius {
       radius = F64(across).hypot(F64(down)).round()
-      if radius < F64(inner_radius) or radius > F64(outer_radius) { continue }
+      if is_in_hollow(across, down) or radius > F64(outer_radius) { continue }
       color = if radius < F64(outer_radius - 1) { black } else { white }
       map.fill(x + across, y + down, 1, 1, (_, _) => color)
     }

@@ -1,13 +1,14 @@
 import mosaic/grid { Coordinate }
-import ./color { Color }
 
 const rain = Color { red: 0, green: 0, blue: 255 }
 const basin = Grid { southwest: Place { east: 0, north: 0 }, cell_size: 1, columns: 20, rows: 10 }
 
-// The basin at 5 pixels a cell, with one marker.
+const off_the_map = Place { east: -1, north: -1 }
+
+// The basin at 5 pixels a cell, with one marker, whose number is 12.
 fn marked(east: Coordinate, north: Coordinate) -> Canvas {
   var map = Canvas(100, 50, (_, _) => rain)
-  mark(edit map, basin, 5, Place { east, north }, 12)
+  mark(edit map, basin, 5, List.filled(11, off_the_map) + [Place { east, north }])
   map
 }
 
@@ -34,5 +35,22 @@ test "a place that's off the map isn't marked" {
   map = marked(20, 5)
   for y in 0..50 {
     for x in 0..100 { expect map.pixel(x, y) == rain }
+  }
+}
+
+test "a tag has the place's number in the list, counting those that are off the map" {
+  map = marked(4.5, 7.5)
+  var tag = Canvas(26, 18, (_, _) => black)
+  draw_text(edit tag, 2, 2, "12", white)
+  expect Canvas(26, 18, (x, y) => map.pixel(31 + x, 3 + y)) == tag
+}
+
+test "a neighbor's ring or tag never covers a place's cell, whichever is drawn first" {
+  here = Place { east: 10, north: 5 }
+  there = Place { east: Coordinate(each(4..=16)), north: Coordinate(each(3..=7)) }
+  var map = Canvas(100, 50, (_, _) => rain)
+  mark(edit map, basin, 5, [there, here, there])
+  for y in 20..25 {
+    for x in 50..55 { expect map.pixel(x, y) == rain }
   }
 }
