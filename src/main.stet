@@ -10,10 +10,9 @@ import input/scan_file { Scan }
 import mosaic/composite { Mosaic }
 import mosaic/grid { Grid }
 import mosaic/rain { Coefficient, RainLaw }
-import picture/legend
-import picture/markers
 import picture/painter { Zoom }
 import picture/scale { Scale }
+import picture/sheet
 import ./report
 
 // Merges one time slot's radar scans into a map of rain rates.
@@ -107,12 +106,11 @@ fn run(options: Options) {
   refuse_to_overwrite_input(options)
 
   mosaic = Mosaic(grid, scan.rays)
-  var canvas = painter.paint_map(mosaic, law, shades, zoom)
-  if not options.bare {
-    markers.mark(edit canvas, grid, zoom, gauges.map(gauge => gauge.place))
-
-    // allow(slow-guard): it checks one short title, once.
-    canvas = legend.add_legend(canvas, report.slot_name(scan.slot), scale, shades)
+  canvas = if options.bare {
+    painter.paint_map(mosaic, law, shades, zoom)
+  } else {
+    places = gauges.map(gauge => gauge.place)
+    sheet.draw(mosaic, law, scale, shades, zoom, places, report.slot_name(scan.slot))
   }
 
   io.save_with(options.out.path(), add => canvas.write_ppm(add)) catch e {

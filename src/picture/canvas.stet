@@ -63,6 +63,14 @@ pub spec fn Canvas.is_same_above(self, other: Canvas, top: Int) -> Bool {
   }
 }
 
+// Whether the other picture is in this one's top left corner.
+pub spec fn Canvas.starts_with(self, other: Canvas) -> Bool {
+  opaque
+  @width >= other.width and @height >= other.height and every y in 0..other.height {
+    every x in 0..other.width { @pixel(x, y) == other.pixel(x, y) }
+  }
+}
+
 // Paints as much of a rectangle as is on the canvas. `color_at` counts from the rectangle's corner.
 internal fn Canvas.fill(
   edit self,

@@ -36,12 +36,9 @@ pub fn add_legend(map: Canvas, title: Str, scale: Scale, shades: Scale) -> Canva
   require can_draw(title)
 
   // The map is left as it was, and any space beside it is drawn as no data.
-  claim result.width >= map.width and result.height >= map.height
+  claim result.starts_with(map)
   claim every y in 0..map.height {
-    every x in 0..result.width {
-      result.pixel(x, y)
-        == if x < map.width { map.pixel(x, y) } else { scale.no_data.color_at(x, y) }
-    }
+    every x in map.width..result.width { result.pixel(x, y) == scale.no_data.color_at(x, y) }
   }
 
   meanings = meanings_of(scale)

@@ -1,7 +1,7 @@
 // Marks places on a painted map.
 pub module
 
-import mosaic/grid { Grid, Place }
+import mosaic/grid { Grid, Place, Position }
 import ./canvas { Canvas }
 import ./color { Color, black, white }
 import ./font { draw_text, text_height, text_width }
@@ -19,9 +19,23 @@ data Pixel { x: Size, y: Size, color: Color }
 pub fn mark(edit map: Canvas, grid: Grid, zoom: Zoom, places: [Place]) {
   require map.width == grid.columns * zoom, map.height == grid.rows * zoom
 
+  claim map.width == old map.width and map.height == old map.height
+
+  // No marker hides the middle of a place's cell.
+  claim every place in places {
+    if middle_of(grid, zoom, place) is some((x, y)) { map.pixel(x, y) == (old map).pixel(x, y) }
+  }
+
   // Markers may overlap, and a neighbor's white rim inside a ring would pass for dry air.
   var kept = List<Pixel>()
-  for place in places {
+  for at, place in places {
+    invariant every pixel in kept { is_on(pixel, map) }
+    invariant every done in places[..at] {
+      if middle_of(grid, zoom, done) is some((x, y)) {
+        kept.has(Pixel { x, y, color: map.pixel(x, y) })
+      }
+    }
+
     (x, y) = middle_of(grid, zoom, place) else continue
     kept.append(hollow_at(map, x, y))
   }
@@ -32,20 +46,46 @@ pub fn mark(edit map: Canvas, grid: Grid, zoom: Zoom, places: [Place]) {
     draw_tag(edit map, x, y, "{index + 1}")
   }
 
-  for pixel in kept { map.set_pixel(pixel.x, pixel.y, pixel.color) }
+  for at, pixel in kept {
+    invariant map.width == old map.width and map.height == old map.height
+    invariant every done in kept[..at] { is_on(done, map) }
+
+    map.set_pixel(pixel.x, pixel.y, pixel.color)
+  }
+}
+
+spec fn is_on(pixel: Pixel, map: Canvas) -> Bool {
+  pixel.x < map.width and pixel.y < map.height and map.pixel(pixel.x, pixel.y) == pixel.color
 }
 
 // The pixel in the middle of a place's cell, or none if it's off the map.
-fn middle_of(grid: Grid, zoom: Zoom, place: Place) -> (Size, Size)? {
+pub fn middle_of(grid: Grid, zoom: Zoom, place: Place) -> (Size, Size)? {
+  claim (result is none) == (grid.locate(place) is none)
+  claim if result is some((x, y)) {
+    x < grid.columns * zoom
+      and y < grid.rows * zoom
+      and grid.locate(place) == Position { column: x / zoom, row: grid.rows - 1 - y / zoom }
+  }
+
   position = try grid.locate(place)
   (position.column * zoom + zoom / 2, (grid.rows - 1 - position.row) * zoom + zoom / 2)
 }
 
 // The pixels that a ring around this one leaves showing.
 fn hollow_at(map: Canvas, x: Size, y: Size) -> List<Pixel> {
+  require x < map.width, y < map.height
+
+  claim every pixel in result { is_on(pixel, map) }
+  spec middle = Pixel { x, y, color: map.pixel(x, y) }
+  claim result.has(middle)
+
   var pixels = List<Pixel>()
   for row in max(y - inner_radius, 0)..min(y + inner_radius, map.height) {
+    invariant if row > y { pixels.has(middle) }
+
     for column in max(x - inner_radius, 0)..min(x + inner_radius, map.width) {
+      invariant if row > y or (row == y and column > x) { pixels.has(middle) }
+
       if is_in_hollow(column - x, row - y) {
         pixels.push(Pixel { x: column, y: row, color: map.pixel(column, row) })
       }

@@ -20,8 +20,18 @@ pub fn default_zoom(grid: Grid) -> Zoom { max(1, comfortable_side / max(grid.col
 // A map may have as many pixels along a side as a grid may have cells.
 pub fn max_zoom(grid: Grid) -> Zoom { max_side / max(grid.columns, grid.rows) }
 
+// The cell that a pixel of the map is in. Rows count from the south, and pixels from the top.
+pub spec fn cell_under(mosaic: Mosaic, zoom: Zoom, x: Size, y: Size) -> Cell {
+  opaque
+
+  require x < mosaic.grid.columns * zoom, y < mosaic.grid.rows * zoom
+
+  mosaic.rows[mosaic.grid.rows - 1 - y / zoom][x / zoom]
+}
+
 // A cell that was seen has its band's color, and one that wasn't has either shade of no data.
 pub spec fn is_color_of(color: Color, cell: Cell, law: RainLaw, scale: Scale) -> Bool {
+  opaque
   match cell {
     :seen(dbz) => color == scale.band_for(law.rate(dbz)).color
     :no_data => color == scale.no_data.ground or color == scale.no_data.stripe
@@ -35,16 +45,15 @@ pub fn paint_map(mosaic: Mosaic, law: RainLaw, scale: Scale, zoom: Zoom) -> Canv
   claim result.width == mosaic.grid.columns * zoom and result.height == mosaic.grid.rows * zoom
   claim every y in 0..result.height {
     every x in 0..result.width {
-      cell = mosaic.rows[mosaic.grid.rows - 1 - y / zoom][x / zoom]
-      is_color_of(result.pixel(x, y), cell, law, scale)
+      is_color_of(result.pixel(x, y), cell_under(mosaic, zoom, x, y), law, scale)
     }
   }
 
   // Just the cells that were seen look clearly different from no data.
   claim every y in 0..result.height {
     every x in 0..result.width {
-      cell = mosaic.rows[mosaic.grid.rows - 1 - y / zoom][x / zoom]
-      scale.no_data.stands_out_from(result.pixel(x, y)) == (cell is :seen(_))
+      is_seen = cell_under(mosaic, zoom, x, y) is :seen(_)
+      scale.no_data.stands_out_from(result.pixel(x, y)) == is_seen
     }
   }
 
