@@ -69,6 +69,12 @@ fn parse_sweep(line: Line, site: Place) -> SweepHeader {
 }
 
 fn parse_ray(line: Line, header: SweepHeader) -> Ray {
+  // No gate is dropped, added or moved along the ray.
+  claim if succeeds {
+    result.gates.size == line.words.size - 2
+      and every at, gate in result.gates { parse_gate(line.words[at + 2]) == gate }
+  }
+
   azimuth = Azimuth.of(line.decimal<Degrees>(line.words[1]))
     else fail line.expected("an azimuth from 0 to 360", line.words[1])
 
@@ -88,6 +94,10 @@ fn parse_ray(line: Line, header: SweepHeader) -> Ray {
 }
 
 fn parse_gate(word: Str) -> Gate? {
+  // A flag is never read as a value, and a value is the number that was written.
+  claim (result == :missing) == (word == "M") and (result == :blocked) == (word == "B")
+  claim if result is some(:valid(dbz)) { Decibels.read(word) == dbz }
+
   match word {
     "M" => :missing
     "B" => :blocked

@@ -53,6 +53,23 @@ pub fn Mosaic.new(grid: Grid, rays: [Ray]) -> Mosaic {
   Mosaic { grid, rows }
 }
 
+// Adding scans never weakens a cell or makes a gap of it, and so their order can't matter.
+pub proof fn more_rays_never_hide_an_echo(
+  grid: Grid,
+  some_rays: [Ray],
+  all_rays: [Ray],
+  position: Position,
+) {
+  require grid.has(position)
+  require every ray in some_rays {
+    any other in all_rays { identical(ray, other) }
+  }
+
+  claim if Mosaic(grid, some_rays).rows[position.row][position.column] is :seen(dbz) {
+    reaches(Mosaic(grid, all_rays).rows[position.row][position.column], dbz)
+  }
+}
+
 fn merge_row(grid: Grid, rays: [Ray], row: Size) -> List<Cell> {
   claim result.size == grid.columns
   claim every column, cell in result { is_maximum(cell, rays, grid, column, row) }

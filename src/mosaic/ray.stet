@@ -43,6 +43,8 @@ const empty = Span { first: 0, end: 0 }
 const margin = 0.001
 
 pub fn Ray.new(sweep: Sweep, azimuth: Azimuth, take gates: List<Gate>) -> Ray {
+  claim result.gates == old gates
+
   foreshortening = F64(sweep.elevation).to_radians().cos()
   Ray {
     site: sweep.site,
