@@ -93,6 +93,13 @@ fn refuse_to_overwrite_input(options: Options) {
 }
 
 fn run(options: Options) {
+  // A run that's refused saves nothing and prints nothing.
+  claim if fails Failure.bad_input(_) { io.save_with never called and io.write_stdout never called }
+
+  // A table is never printed beside an older picture.
+  claim before io.write_stdout(_) { io.save_with returned _ }
+  claim before io.save_with(_, _) { refuse_to_overwrite_input returned _ }
+
   law = RainLaw(options.a, options.b) catch _ {
     fail Failure.bad_input("-a and -b give rain rates that are too large to hold")
   }

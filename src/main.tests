@@ -103,6 +103,18 @@ test "a bad file is named, with its line" with scenarios {
   })
 }
 
+test "one bad file of any kind leaves the earlier picture, and prints no table" with scenarios {
+  bad = each("grid", "scale", "gauges", "west", "east")
+  with_tool(() => {
+    write_file("map", "an earlier picture")
+    write_file(bad, "nonsense\n")
+    outcome = run_with("--gauges gauges west east")
+    expect (outcome.exit_code, outcome.stdout) == (2, "")
+    expect outcome.stderr.starts_with("radar-mosaic: {bad}:1: expected ")
+    expect read_file("map") == "an earlier picture"
+  })
+}
+
 test "a bare picture has a pixel for each cell" with scenarios {
   pixels: List<u8> = [0, 0, 255, 255, 0, 0, 48, 48, 48, 255, 255, 255]
   with_tool(() => {
