@@ -365,3 +365,37 @@ test "they do at the default zoom too" with scenarios {
   scene = random_scene(1)
   with_tool(() => check_scene(scene, 1, 800 / max(scene.grid.columns, scene.grid.rows), ""))
 }
+
+test "--blend shades the usual map and its legend, whose labels stay the same" with scenarios {
+  with_tool(() => {
+    write_file("west", west_scan("20 38 B B"))
+    expect run_with("--zoom 100 west").exit_code == 0
+    flat = read_picture(1, 100)
+    expect run_with("--zoom 100 --blend west").exit_code == 0
+    blended = read_picture(1, 100)
+    expect codec.hex(blended.rgb(150, 50)) == "bc00bc"
+
+    // Below the map, only the light band's swatch changes, and it has that shade too.
+    expect blended.pixels.size == flat.pixels.size
+    var shades = Set<Text>()
+    for y in 100..flat.pixels.size / 3 / flat.width {
+      for x in 0..flat.width {
+        if blended.rgb(x, y) == flat.rgb(x, y) { continue }
+        expect codec.hex(flat.rgb(x, y)) == "0000ff"
+        shades.add(codec.hex(blended.rgb(x, y)))
+      }
+    }
+
+    expect shades.size == 5 and shades.has("bc00bc")
+  })
+}
+
+test "the picture is painted by the same power law as the table" with scenarios {
+  with_tool(() => {
+    // By the default law, 30 dBZ is light rain.
+    write_file("west", west_scan("30 B B B"))
+    outcome = run_with("--gauges gauges -a 10 -b 2 --zoom 9 {each("", "--bare")} west")
+    expect outcome.stdout.contains("30.00        10.00\n")
+    expect read_picture(1, 9).reading(Position { column: 0, row: 0 }) == "heavy"
+  })
+}

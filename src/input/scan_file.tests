@@ -84,6 +84,12 @@ test "a number that's out of range is refused" {
   expect refusal("ray 90", each("ray -1", "ray 360.5")).starts_with("9: expected an azimuth")
 }
 
+test "a slot outside the years 0 to 9999 in UTC is refused" {
+  slot = each("0000-01-01T00:00:00+05:00", "9999-12-31T23:59:59-05:00")
+  expect refusal("2027-01-07T06:00:00Z", slot)
+    == "2: expected a time such as 2027-01-07T06:00:00Z, but found \"{slot}\""
+}
+
 test "a damaged scan is read or refused, without a panic" (position: u16, byte: u8) {
   var damaged = copy sample.bytes
   damaged[Int(position) % damaged.size] = byte

@@ -17,6 +17,21 @@ test "every rate is the law's, to the nearest hundredth" {
   }
 }
 
+type Tenths = Int where 1 <= it <= 20_000
+type Hundredths = Int where 80 <= it <= 400
+
+test "so is the rate by any law with a up to 2,000, and b from 0.8 to 4" (
+  tenths: Tenths,
+  hundredths: Hundredths,
+  dbz: Dbz,
+) {
+  (a, b) = (F64(tenths) / 10, F64(hundredths) / 100)
+  exact = ((10.0).pow(F64(dbz) / 10) / a).pow(1 / b)
+
+  // A float has about 16 digits, which the largest of these rates use up.
+  expect (F64(RainLaw(a, b).rate(dbz)) - exact).abs() <= 0.005001 + exact * 1e-13
+}
+
 test "a law whose rates don't fit is refused" {
   expect RainLaw(200, each(0.1, 1e-300)) fails TooSteep {}
   expect RainLaw(1e-300, 1.6) fails TooSteep {}
