@@ -399,3 +399,32 @@ test "the picture is painted by the same power law as the table" with scenarios 
     expect read_picture(1, 9).reading(Position { column: 0, row: 0 }) == "heavy"
   })
 }
+
+// The letter at this corner, as five dots by seven, where # is a dot in this color.
+fn Picture.letter(self, left: Int, top: Int, ink: Str) -> Text {
+  var dots = ""
+  for row in 0..7 {
+    for column in 0..5 {
+      dots.add(if codec.hex(@rgb(left + 2 * column, top + 2 * row)) == ink { "#" } else { "." })
+    }
+
+    dots.add(" ")
+  }
+
+  dots.trim()
+}
+
+test "markers have the table's numbers, and the legend has its slot" with scenarios {
+  with_tool(() => {
+    write_file("gauges", "9 9 Coast\n2.5 0.5 Gorge\n0.5 0.5 Dam\n")
+    table = run_with("--gauges gauges --zoom 100 west east").stdout
+    expect table.contains("\n2  Gorge ") and table.contains("\n3  Dam ")
+
+    picture = read_picture(1, 100)
+    expect picture.letter(261, 43, "ffffff") == ".###. #...# ....# ...#. ..#.. .#... #####"
+    expect picture.letter(61, 43, "ffffff") == ".###. #...# ....# ..##. ....# #...# .###."
+
+    // This is the 6 of 06:00.
+    expect picture.letter(256, 112, "000000") == "..##. .#... #.... ####. #...# #...# .###."
+  })
+}

@@ -62,6 +62,7 @@ test "each swatch has the color of the band that's named below it" {
 
   for x in 277..366 { expect [hatch.ground, hatch.stripe].has(sheet.pixel(x, 45)) }
   expect has_label(sheet, 276, 61, "no data")
+  expect has_label(sheet, 12, 13, "mm/h") and has_label(sheet, 112, 13, title)
 }
 
 fn has_label(sheet: Canvas, left: Size, top: Size, text: Str) -> Bool {

@@ -43,6 +43,10 @@ test "a tag has the place's number in the list, counting those that are off the 
   var tag = Canvas(26, 18, (_, _) => black)
   draw_text(edit tag, 2, 2, "12", white)
   expect Canvas(26, 18, (x, y) => map.pixel(31 + x, 3 + y)) == tag
+
+  // In the northeast corner, it moves to the left of the ring and down.
+  corner = marked(19.5, 9.5)
+  expect Canvas(26, 18, (x, y) => corner.pixel(62 + x, y)) == tag
 }
 
 test "a neighbor's ring or tag never covers a place's cell, whichever is drawn first" {
