@@ -16,6 +16,7 @@
 4. No data looks clearly different from dry air, and from any rain, however the scale is edited.
 5. A rain rate gets the color of the band with the largest lower bound that isn't above it.
 6. A stronger echo never gives a lower rain rate.
+7. The picture and the table agree at every gauge.
 
 ## Other rules
 - A gate that only touches a cell's edge, or overlaps it by less than a millimeter, doesn't cover it.
@@ -28,7 +29,7 @@
 - A scan with no `end` line is refused, since it may have been cut short. One with no sweeps, from a
   radar that's down, is accepted.
 - A number such as -99 or -999 is refused as a gate, and isn't read as missing or as dry.
-- Scans from different slots are refused.
+- Scans from different slots are refused, and so is a slot outside the years 0 to 9999 in UTC.
 - A rate is rounded to 0.01 mm/h before its band is chosen, so the picture agrees with the table.
   Rates aren't capped for hail.
 - `-a` and `-b` have to be above 0, and are refused if 100 dBZ would give more than about 9e16 mm/h.

@@ -71,21 +71,30 @@ One band has to start at 0. A scale is refused if a band could be mistaken for n
     57.2 40.6 Mill Weir
 
 ## What's proved, and what's only tested
-These are proved for every input:
-- A cell holds the maximum of the valid gates that were found to cover it, and is no data exactly
-  when none was. Finding which gates cover a cell is only tested.
-- Every value in the mosaic is that of a valid gate, so a missing or blocked one never becomes a value.
-- A stronger echo never gives a lower rain rate. That the rate is the power law's is only tested.
-- A scale's bands are kept sorted, and a rate gets the band with the largest lower bound not above it.
-- The color chosen for a cell with no data is clearly different from the color chosen for any cell
-  that was seen: by at least 64 of 255 in red, green or blue. That holds with `--blend` too.
-- The cell found for a gauge is the one that it's in. The table's words for a cell with no data are
-  "no data", and never a number.
+The proofs hold for every input, in a run that doesn't panic or run out of memory.
 
-These are only tested: reading the files, the gates' geometry (against points sampled in each gate),
-putting cells and gauges in their places in the picture and the table, the blended shades, the legend,
-the markers and the PPM's bytes. Tests also check that a crash or a failing disk leaves the old
-picture or the new one.
+| Proved | Where the proof stops |
+|-|-|
+| A cell holds the maximum of the valid gates that were found to cover it, and is no data exactly when none was. Another scan never weakens a cell, and the order of the scans doesn't matter. | Finding which gates cover a cell is only tested. |
+| Every value in the mosaic is that of a valid gate. A ray's gates are the words on its line, in order, and `M` and `B` are never read as values. | The rest of reading the files is only tested, including that every ray is kept. |
+| A stronger echo never gives a lower rain rate. | That the rate is the power law's is only tested. |
+| A sound scale is accepted, its bands are kept sorted, and a rate gets the band with the largest lower bound not above it. | Reading the scale's file is only tested. |
+| `--blend` keeps each band's own color at its bound, leaves the first and last bands flat, and doesn't change no data. | The shades in between are only tested, as is that a sound blend is accepted. |
+| Each pixel of the bare map has its own cell's color, with north at the top. Every cell that was seen differs from both shades of no data by at least 64 of 255 in red, green or blue, with `--blend` too. | Writing the pixels as a PPM is only tested. |
+| In the usual picture, the middle of each gauge's cell has the color for what the table says, however the markers overlap. The legend covers none of the map. | How the markers and the legend look, and that markers stay near their gauges, are only tested. |
+| Each gauge has a row in the table, with the values of the cell that it's in. A cell with no data gets "no data", and never a number. The count of such cells is exact. | Laying out the table and the summary is only tested. |
+| A run that's refused saves no picture and prints no table. The table is only printed once the picture is saved. | That an input is never overwritten, and that a crash or a failing disk leaves the old picture or the new one, are only tested. |
+
+That the command hands the same mosaic, law and gauges to the picture and the table is only tested too.
+
+The tests compare the geometry with two models that share no code with it. One samples points in each
+gate, on one small grid. The other clips each cell to each beam, and is tried on made-up scenes with
+cells of 1 m to 100 km, far-off corners, and up to three radars of three sweeps each. The whole
+command runs on those scenes too, and its table, bare picture and usual picture are compared with that
+model and with each other.
+
+Some indexes and sums aren't proved to be in range, and are checked at run time, as is that the font
+can draw the legend's title. If such a check failed, the run would stop with exit code 101.
 
 Three scans with 11 million gates in all take about 4 seconds on a grid of a million cells. One sweep
 on the largest grid takes about 8 seconds and 1.5 GB.
