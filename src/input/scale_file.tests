@@ -29,3 +29,11 @@ test "a scale that can't be painted with is refused, with the reason" {
   expect refusal("2.5", "0.0") == "0: two bands start at 0.00"
   expect refusal("#f0f1f2", "#404040") == "0: the color from 0.00 looks too much like no data"
 }
+
+test "dry air that looks like no data is refused, though one channel is far off" {
+  (no_data, dry) = each(("#00ff00", "#40ff00"), ("#ffff00", "#ffff40"), ("#000040", "#000000"))
+  expect parse("no-data {no_data}\nfrom 0 {dry}\n") fails BadInput {
+    message: "the color from 0.00 looks too much like no data",
+    ..,
+  }
+}
