@@ -1,3 +1,6 @@
+import arrays
+import colors
+
 const dark = Hatch(Color.from_hex(0x303030))
 const dry = Band { from: 0, color: Color.from_hex(0xffffff) }
 const light = Band { from: 0.5, color: Color.from_hex(0x0000ff) }
@@ -63,4 +66,53 @@ test "a blend that passes through the color of no data is refused" {
   gray = Hatch(Color.from_hex(0x909090))
   scale = Scale([dry, Band { ..light, color: Color.from_hex(0) }, Band { ..dry, from: 10 }], gray)
   expect scale.blended() fails :looks_like_no_data(_)
+}
+
+// A color's lightness, a and b in CIELAB, a model of the eye that the program doesn't use.
+fn cielab(color: Color) -> (F64, F64, F64) {
+  [r, g, b] = arrays.map([color.red, color.green, color.blue], channel => {
+    colors.srgb_to_linear(F64(channel) / 255)
+  })
+
+  x = compress((0.4124 * r + 0.3576 * g + 0.1805 * b) / 0.9505)
+  y = compress(0.2126 * r + 0.7152 * g + 0.0722 * b)
+  z = compress((0.0193 * r + 0.1192 * g + 0.9505 * b) / 1.089)
+  (116 * y - 16, 500 * (x - y), 200 * (y - z))
+}
+
+fn compress(share: F64) -> F64 {
+  if share > 0.008856 { share.cbrt() } else { 7.787 * share + 16.0 / 116 }
+}
+
+// A difference of about 2.3 is the least that anyone notices, and black to white is 100.
+fn difference(one: Color, other: Color) -> F64 {
+  (p, q) = (cielab(one), cielab(other))
+  (p.0 - q.0).hypot(p.1 - q.1).hypot(p.2 - q.2)
+}
+
+test "whatever scale is accepted, the eye can tell each band from no data" (
+  ground: Color,
+  other: Color,
+) {
+  // Look-alikes are rare among random colors, so this also tries all that differ in one channel.
+  var candidates: List<Color> = [other]
+  for step in 0..256 {
+    level = u8(step)
+    candidates.push(Color { ..ground, red: level })
+    candidates.push(Color { ..ground, green: level })
+    candidates.push(Color { ..ground, blue: level })
+  }
+
+  for color in candidates {
+    scale = Scale([Band { from: 0, color }], Hatch(ground)) catch _ { continue }
+    expect difference(color, scale.no_data.ground) >= 5 * 2.3
+    expect difference(color, scale.no_data.stripe) >= 5 * 2.3
+  }
+}
+
+test "a band that's far lighter or darker than no data is accepted" (ground: Color, color: Color) {
+  hatch = Hatch(ground)
+  if [ground, hatch.stripe].all(shade => (cielab(shade).0 - cielab(color).0).abs() >= 35) {
+    expect Scale([Band { from: 0, color }], hatch).bands.size == 1
+  }
 }
