@@ -36,7 +36,8 @@
 - A cell includes its west and south edges, so a gauge on the grid's east or north edge is off the map.
 - Two bands can't have the same lower bound.
 - The stripes of no data are a shade of its color, and every band has to stand out from both. With
-  `--blend`, so does every blended shade.
+  `--blend`, so does every blended shade. To stand out is to be at least 64 of 255 apart in red, green
+  or blue, and 0.1 apart in Oklab once 5% of white is added for the glare on a screen.
 - `--blend` splits a band into six shades, which get halfway to the next band's color. It leaves the
   first band, the last, and any that's narrower than 0.06 mm/h flat.
 - A map is at most 10,000 pixels each way. If it's narrower than its legend, the space beside it is

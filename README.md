@@ -80,7 +80,7 @@ The proofs hold for every input, in a run that doesn't panic or run out of memor
 | A stronger echo never gives a lower rain rate. | That the rate is the power law's is only tested. |
 | A sound scale is accepted, its bands are kept sorted, and a rate gets the band with the largest lower bound not above it. | Reading the scale's file is only tested. |
 | `--blend` keeps each band's own color at its bound, leaves the first and last bands flat, and doesn't change no data. | The shades in between are only tested, as is that a sound blend is accepted. |
-| Each pixel of the bare map has its own cell's color, with north at the top. Every cell that was seen differs from both shades of no data by at least 64 of 255 in red, green or blue, with `--blend` too. | Writing the pixels as a PPM is only tested. |
+| Each pixel of the bare map has its own cell's color, with north at the top. Every cell that was seen differs from both shades of no data by at least 64 of 255 in red, green or blue, with `--blend` too. | That the difference is also clear to the eye is only tested, against a model of ordinary color vision. So is writing the pixels as a PPM. |
 | In the usual picture, the middle of each gauge's cell has the color for what the table says, however the markers overlap. The legend covers none of the map. | How the markers and the legend look, and that markers stay near their gauges, are only tested. |
 | Each gauge has a row in the table, with the values of the cell that it's in. A cell with no data gets "no data", and never a number. The count of such cells is exact. | Laying out the table and the summary is only tested. |
 | A run that's refused saves no picture and prints no table. The table is only printed once the picture is saved. | That an input is never overwritten, and that a crash or a failing disk leaves the old picture or the new one, are only tested. |

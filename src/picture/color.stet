@@ -1,6 +1,7 @@
 // The colors that a picture holds. They're mixed by `shading`, in linear light.
 pub module
 
+import colors
 import shading { Rgb }
 
 // In sRGB, as PPM has it.
@@ -12,21 +13,41 @@ pub const white: Color = Color.from_hex(0xffffff)
 // A quarter of a channel's range.
 const clear_difference = 64
 
+// In Oklab, where black to white is 1, and about 0.02 is the least that anyone notices.
+const clear_distance = 0.1
+
+// The share of white that a lit room adds to a screen. It makes the darkest colors look alike.
+const glare: F32 = 0.05
+
 pub fn Color.from_hex(rgb: u32) -> Color {
   Color { red: u8.wrap(rgb >> 16), green: u8.wrap(rgb >> 8), blue: u8.wrap(rgb) }
 }
 
-// Whether nobody would take one color for the other.
+// Whether the two are clearly different. A channel that's far off isn't enough by itself, since the
+// eye hardly sees some red in a bright green.
 pub fn Color.stands_out_from(self, other: Color) -> Bool {
   claim result
-    == ((Int(@red) - other.red).abs() >= 64
-      or (Int(@green) - other.green).abs() >= 64
-      or (Int(@blue) - other.blue).abs() >= 64)
+    == (@looks_far_from(other)
+      and ((Int(@red) - other.red).abs() >= 64
+        or (Int(@green) - other.green).abs() >= 64
+        or (Int(@blue) - other.blue).abs() >= 64))
 
-  is_far(@red, other.red) or is_far(@green, other.green) or is_far(@blue, other.blue)
+  @looks_far_from(other)
+    and (is_far(@red, other.red) or is_far(@green, other.green) or is_far(@blue, other.blue))
 }
 
 fn is_far(a: u8, b: u8) -> Bool { max(a, b) - min(a, b) >= clear_difference }
+
+pub fn Color.looks_far_from(self, other: Color) -> Bool {
+  (here, there) = (@appearance(), other.appearance())
+  (here.0 - there.0).hypot(here.1 - there.1).hypot(here.2 - there.2) >= clear_distance
+}
+
+// Where the color is in Oklab, as it's seen on a screen.
+fn Color.appearance(self) -> (F64, F64, F64) {
+  seen = @mix(white, glare)
+  colors.rgb(seen.red, seen.green, seen.blue).to_oklab()
+}
 
 // Goes from this color to the other as `share` goes from 0 to 1.
 pub fn Color.mix(self, other: Color, share: F32) -> Color {
