@@ -58,3 +58,45 @@ test "a neighbor's ring or tag never covers a place's cell, whichever is drawn f
     for x in 50..55 { expect map.pixel(x, y) == rain }
   }
 }
+
+// Where a number can be read: the top left corner of each whole tag that has the map all around it.
+fn find_tags(map: Canvas, number: Int) -> List<(Int, Int)> {
+  var tag = Canvas(text_width("{number}") + 2, 18, (_, _) => black), found = List<(Int, Int)>()
+  draw_text(edit tag, 2, 2, "{number}", white)
+  for top in 0..=map.height - tag.height {
+    for left in 0..=map.width - tag.width {
+      if map.pixel(left, top) == black and has_tag_at(map, tag, left, top) {
+        found.push((left, top))
+      }
+    }
+  }
+
+  found
+}
+
+fn has_tag_at(map: Canvas, tag: Canvas, left: Int, top: Int) -> Bool {
+  for y in max(top - 1, 0)..min(top + tag.height + 1, map.height) {
+    for x in max(left - 1, 0)..min(left + tag.width + 1, map.width) {
+      is_inside = left <= x < left + tag.width and top <= y < top + tag.height
+      expected = if is_inside { tag.pixel(x - left, y - top) } else { rain }
+      if map.pixel(x, y) != expected { return false }
+    }
+  }
+
+  true
+}
+
+test "the numbers of two close places can both be read" {
+  west = Place { east: 8, north: 5 }
+  east = Place { east: Coordinate(each(8..=14)), north: 5 }
+  var map = Canvas(100, 50, (_, _) => rain)
+  mark(edit map, basin, 5, List.filled(10, off_the_map) + [west, east])
+  expect find_tags(map, 11).size == 1 and find_tags(map, 12).size == 1
+}
+
+test "a narrow map doesn't cut 12 down to 2" {
+  var map = Canvas(45, 50, (_, _) => rain)
+  places = List.filled(11, off_the_map) + [Place { east: 4, north: 1 }]
+  mark(edit map, Grid { ..basin, columns: 9 }, 5, places)
+  expect find_tags(map, 12).size == 1
+}
