@@ -100,3 +100,47 @@ test "a narrow map doesn't cut 12 down to 2" {
   mark(edit map, Grid { ..basin, columns: 9 }, 5, places)
   expect find_tags(map, 12).size == 1
 }
+
+type Side = Int where 1 <= it <= 120
+
+// The square of the distance from a pixel to the nearest one of a tag.
+fn squared_distance(from: (Int, Int), corner: (Int, Int), width: Int) -> Int {
+  across = from.0 - from.0.clamp(corner.0, corner.0 + width - 1)
+  down = from.1 - from.1.clamp(corner.1, corner.1 + 17)
+  across * across + down * down
+}
+
+test "all that's drawn is a ring, or a whole number that's nearest to its own ring" (
+  columns: Side,
+  rows: Side,
+  spots: [(u8, u8); 5],
+  count: u8,
+) {
+  // The places get the numbers from 8 up, so that some have one digit and some have two.
+  middles = spots[..=Int(count) % 5].map(((x, y)) => (Int(x) % columns, Int(y) % rows))
+  places = middles.map(((x, y)) => Place { east: Coordinate(x), north: Coordinate(rows - 1 - y) })
+  var map = Canvas(columns, rows, (_, _) => rain)
+  mark(edit map, Grid { ..basin, columns, rows }, 1, List.filled(7, off_the_map) + places)
+
+  // This rubs out each number and ring that's as it should be.
+  var rest = copy map
+  for index, own in middles {
+    width = text_width("{index + 8}") + 2
+    for corner in find_tags(map, index + 8) {
+      distance = squared_distance(own, corner, width)
+      expect distance <= 10 * 10
+      expect middles.all(other => other == own or squared_distance(other, corner, width) > distance)
+      rest.fill(corner.0, corner.1, width, 18, (_, _) => rain)
+    }
+
+    rest.fill(own.0 - 7, own.1 - 7, 15, 15, (_, _) => rain)
+  }
+
+  is_all_rubbed_out = rest == Canvas(columns, rows, (_, _) => rain)
+  expect is_all_rubbed_out
+}
+
+test "a place that has room gets its number, anywhere on the map" (x: u8, y: u8) {
+  map = marked(Coordinate(Int(x) % 20), Coordinate(Int(y) % 10))
+  expect find_tags(map, 12).size == 1
+}
