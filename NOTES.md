@@ -43,5 +43,9 @@
 - A map is at most 10,000 pixels each way. If it's narrower than its legend, the space beside it is
   drawn as no data.
 - Markers are drawn over the cells around a gauge, and `--bare` shows them all. The inside of a ring
-  always shows the map, even where that cuts into a close neighbor's ring or number.
+  always shows the map, even where that cuts into a close neighbor's ring.
+- A gauge's number goes to the right of its ring, to the left, above or below, wherever it's whole,
+  clear of other numbers, and nearer to its own ring than to any other. If there's no such place, the
+  ring has no number, and the gauge is still in the table. A larger `--zoom` makes room, except
+  between gauges in one cell, which share a ring that has room for two numbers.
 - The picture replaces the `--out` file, unless that's one of the inputs.

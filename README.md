@@ -10,7 +10,7 @@ Build it with `stet build`, and try it on the invented basin in sample/:
     tmp/main --grid sample/basin.grid --scale sample/rain.scale \
       --gauges sample/river.gauges -o tmp/basin.ppm sample/*.scan
 
-It prints this, and the numbers match the markers on the map:
+It prints this. The numbers match the markers on the map, though a crowded marker may have none:
 
     2027-01-07 06:00:00 UTC
     Cells with no data: 6,248 of 43,200

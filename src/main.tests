@@ -347,9 +347,14 @@ fn check_scene(scene: Scene, seed: u64, zoom: Int, options: Str) {
   for y in 0..grid.rows * zoom {
     for x in 0..bare.width {
       if usual.rgb(x, y) == bare.rgb(x, y) { continue }
-      expect middles.any(((east, south)) => (x - east).abs() <= 35 and (y - south).abs() <= 18)
+      expect middles.any(((east, south)) => is_in_reach((x - east).abs(), (y - south).abs()))
     }
   }
+}
+
+// A tag is 26 pixels by 18, and is 9 from the ring's middle, either beside it or above or below it.
+fn is_in_reach(across: Int, down: Int) -> Bool {
+  (across <= 35 and down <= 18) or (across <= 26 and down <= 27)
 }
 
 type SmallZoom = Int where 1 <= it <= 20

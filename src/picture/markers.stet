@@ -4,18 +4,18 @@ pub module
 import mosaic/grid { Grid, Place, Position }
 import ./canvas { Canvas }
 import ./color { Color, black, white }
-import ./font { draw_text, text_height, text_width }
 import ./painter { Zoom }
+import ./tags { lay_out_tags }
 
 // In pixels.
 const inner_radius = 4
 const outer_radius = 7
-const padding = 2
 
 data Pixel { x: Size, y: Size, color: Color }
 
-// Draws a ring around the middle of each place's cell, with its number in the list beside it. The
-// ring is hollow, so that the cell's own color shows. A place that's off the map gets no marker.
+// Draws a ring around the middle of each place's cell, with its number in the list beside it if
+// there's room. The ring is hollow, so that the cell's own color shows. A place that's off the map
+// gets no marker.
 pub fn mark(edit map: Canvas, grid: Grid, zoom: Zoom, places: [Place]) {
   require map.width == grid.columns * zoom, map.height == grid.rows * zoom
 
@@ -40,11 +40,13 @@ pub fn mark(edit map: Canvas, grid: Grid, zoom: Zoom, places: [Place]) {
     kept.append(hollow_at(map, x, y))
   }
 
-  for index, place in places {
-    (x, y) = middle_of(grid, zoom, place) else continue
+  rings = places.map(place => middle_of(grid, zoom, place))
+  for ring in rings {
+    (x, y) = ring else continue
     draw_ring(edit map, x, y)
-    draw_tag(edit map, x, y, "{index + 1}")
   }
+
+  for tag in lay_out_tags(map, rings) { tag.draw(edit map) }
 
   for at, pixel in kept {
     invariant map.width == old map.width and map.height == old map.height
@@ -110,15 +112,4 @@ fn draw_ring(edit map: Canvas, x: Int, y: Int) {
       map.fill(x + across, y + down, 1, 1, (_, _) => color)
     }
   }
-}
-
-// The tag goes to the right of the ring if there's room, and moves in from the top or the bottom.
-fn draw_tag(edit map: Canvas, x: Int, y: Int, text: Str) {
-  width = text_width(text) + padding
-  height = text_height + 2 * padding
-  offset = outer_radius + padding
-  left = if x + offset + width <= map.width { x + offset } else { x - offset - width }
-  top = max(0, min(y - height / 2, map.height - height))
-  map.fill(left, top, width, height, (_, _) => black)
-  draw_text(edit map, left + padding, top + padding, text, white)
 }

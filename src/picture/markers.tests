@@ -1,4 +1,5 @@
 import mosaic/grid { Coordinate }
+import ./font { draw_text, text_width }
 
 const rain = Color { red: 0, green: 0, blue: 255 }
 const basin = Grid { southwest: Place { east: 0, north: 0 }, cell_size: 1, columns: 20, rows: 10 }
