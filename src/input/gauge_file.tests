@@ -9,3 +9,8 @@ test "a gauge needs a place and then a name" {
   expect parse("0 0 Dam\n4 2") fails BadInput { line: 2, .. }
   expect parse("Dam 4 2") fails BadInput { line: 1, .. }
 }
+
+test "no gauge is lost from a file whose lines end with CR alone" {
+  heading = each("", "# east north name\r")
+  expect parse("{heading}0 0 Dam\r4 2 Weir\r").map(gauge => gauge.name) == ["Dam", "Weir"]
+}
