@@ -26,6 +26,7 @@
   narrower than 180°.
 - One bad file stops the run, and nothing is saved or printed. To go on without that radar, leave its
   file out.
+- A line of any file may end with LF, CR LF or CR.
 - A scan with no `end` line is refused, since it may have been cut short. One with no sweeps, from a
   radar that's down, is accepted.
 - A number such as -99 or -999 is refused as a gate, and isn't read as missing or as dry.

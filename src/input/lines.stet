@@ -8,9 +8,10 @@ pub data BadInput { line: Int?, message: Text }
 
 internal data Line { number: Int, words: List<Str> }
 
-// Passes on each line that isn't blank, and doesn't start with #.
+// Passes on each line that isn't blank, and doesn't start with #. It may end with LF, CR LF or CR.
 internal fn each_line(text: Str, handle: fn(Line) fails BadInput) fails BadInput {
-  for index, line in text.trim_prefix("\u{feff}").lines() {
+  lines = text.trim_prefix("\u{feff}").lines().flat_map(line => line.split('\r').list())
+  for index, line in lines {
     if line.is_blank() or line.trim_start().starts_with("#") { continue }
     handle(Line { number: index + 1, words: line.words().list() })
   }
