@@ -3,7 +3,18 @@
 ## Open questions
 - **When does a gate cover a cell?** SPEC.md doesn't say. Here it does if their areas overlap, however
   little, so that a small, strong echo is never lost in a large cell. The price is that a cell counts
-  as seen when only a part of it was. Sampling each cell's center would do the opposite.
+  as seen when only a part of it was: a gauge under a blocked gate reads 0.00 mm/h if a dry gate
+  reaches 1 m into its cell. Sampling each cell's center would do the opposite.
+- **Should `--out` replace a file that isn't a picture?** It does, unless the file is an input. So
+  `-o *.scan`, with the picture's name left out, destroys the first scan, and maps the rest without
+  that radar. It could refuse to replace anything but a PPM.
+- **Who has to be able to tell no data from dry air?** The check on a scale assumes ordinary color
+  vision. Asking for a difference in lightness would also serve color-blind readers and gray printouts,
+  but would refuse more scales.
+- **May markers hide rain?** A ring and its number cover the cells under them, which on the sample is
+  up to 9 km by 3, in a black that's close to its no data. Only `--bare` shows those cells.
+- **Should the grid, the scale and the gauges need an `end` line, as a scan does?** They don't, since
+  people write them by hand. So one that's cut short may be accepted, without its last bands or gauges.
 - **Flat bands or blended ones?** SPEC.md gives a value its band's color, and also speaks of blended
   bands. The picture is flat unless `--blend` asks for shades within each band.
 - **What do the radars' files look like?** SPEC.md gives no formats, so they're invented here, and

@@ -78,10 +78,10 @@ The proofs hold for every input, in a run that doesn't panic or run out of memor
 | A cell holds the maximum of the valid gates that were found to cover it, and is no data exactly when none was. Another scan never weakens a cell, and the order of the scans doesn't matter. | Finding which gates cover a cell is only tested. |
 | Every value in the mosaic is that of a valid gate. A ray's gates are the words on its line, in order, and `M` and `B` are never read as values. | The rest of reading the files is only tested, including that every ray is kept. |
 | A stronger echo never gives a lower rain rate. | That the rate is the power law's is only tested. |
-| A sound scale is accepted, its bands are kept sorted, and a rate gets the band with the largest lower bound not above it. | Reading the scale's file is only tested. |
+| A sound scale is accepted, its bands are kept sorted, and a rate gets the band with the largest lower bound not above it. | Whether a color looks far enough from no data to be sound is only tested, and so is reading the scale's file. |
 | `--blend` keeps each band's own color at its bound, leaves the first and last bands flat, and doesn't change no data. | The shades in between are only tested, as is that a sound blend is accepted. |
 | Each pixel of the bare map has its own cell's color, with north at the top. Every cell that was seen differs from both shades of no data by at least 64 of 255 in red, green or blue, with `--blend` too. | That the difference is also clear to the eye is only tested, against a model of ordinary color vision. So is writing the pixels as a PPM. |
-| In the usual picture, the middle of each gauge's cell has the color for what the table says, however the markers overlap. The legend covers none of the map. | How the markers and the legend look, and that markers stay near their gauges, are only tested. |
+| In the usual picture, the middle of each gauge's cell has the color for what the table says, however the markers overlap. The legend covers none of the map. | How the markers and the legend look, that markers stay near their gauges, and that each number is whole and beside its own ring, are only tested. |
 | Each gauge has a row in the table, with the values of the cell that it's in. A cell with no data gets "no data", and never a number. The count of such cells is exact. | Laying out the table and the summary is only tested. |
 | A run that's refused saves no picture and prints no table. The table is only printed once the picture is saved. | That an input is never overwritten, and that a crash or a failing disk leaves the old picture or the new one, are only tested. |
 
@@ -97,7 +97,8 @@ Some indexes and sums aren't proved to be in range, and are checked at run time,
 can draw the legend's title. If such a check failed, the run would stop with exit code 101.
 
 Three scans with 11 million gates in all take about 4 seconds on a grid of a million cells. One sweep
-on the largest grid takes about 8 seconds and 1.5 GB.
+on the largest grid takes about 8 seconds and 1.5 GB, and those three scans take about 100 seconds
+there.
 
 ## The code
 src/input reads the files, src/mosaic does the math, and src/picture paints. None of them can touch a
