@@ -1,4 +1,3 @@
-import arrays
 import colors
 
 const dark = Hatch(Color.from_hex(0x303030))
@@ -70,15 +69,14 @@ test "a blend that passes through the color of no data is refused" {
 
 // A color's lightness, a and b in CIELAB, a model of the eye that the program doesn't use.
 fn cielab(color: Color) -> (F64, F64, F64) {
-  [r, g, b] = arrays.map([color.red, color.green, color.blue], channel => {
-    colors.srgb_to_linear(F64(channel) / 255)
-  })
-
+  (r, g, b) = (linear(color.red), linear(color.green), linear(color.blue))
   x = compress((0.4124 * r + 0.3576 * g + 0.1805 * b) / 0.9505)
   y = compress(0.2126 * r + 0.7152 * g + 0.0722 * b)
   z = compress((0.0193 * r + 0.1192 * g + 0.9505 * b) / 1.089)
   (116 * y - 16, 500 * (x - y), 200 * (y - z))
 }
+
+fn linear(channel: u8) -> F64 { colors.srgb_to_linear(F64(channel) / 255) }
 
 fn compress(share: F64) -> F64 {
   if share > 0.008856 { share.cbrt() } else { 7.787 * share + 16.0 / 116 }
