@@ -159,6 +159,24 @@ test "the picture never replaces an input" with scenarios {
   })
 }
 
+fn refused_to_overwrite(name: Str) -> CommandResult {
+  refused("--out would overwrite {name}, which isn't a PPM picture")
+}
+
+test "with the picture's name left out, the first scan is kept" with scenarios {
+  with_tool(() => {
+    expect run_command("{required} --gauges gauges -o east west") == refused_to_overwrite("east")
+    expect read_file("east") == east_scan("-32 M 40 M")
+  })
+}
+
+test "a list of gauges that the run doesn't read is kept" with scenarios {
+  with_tool(() => {
+    expect run_command("{required} -o gauges west east") == refused_to_overwrite("gauges")
+    expect read_file("gauges") == gauges_text
+  })
+}
+
 test "a picture that can't be saved is an error" with scenarios {
   with_tool(() => {
     expect run_command("{required} -o lost/map west")
