@@ -1,12 +1,15 @@
 // These tests run the real main on a simulated machine.
 import codec
+import file_details
 import random
+import sim
 import mosaic/echo { Cell, Decibels, Gate }
 import mosaic/grid { Coordinate, Position }
 import mosaic/model { Beam }
 import mosaic/scenes { Scene, random_scene }
 import server/scenarios {
-  CommandResult, check_all_or_nothing, read_file, read_file_bytes, run_command, write_file,
+  CommandResult, check_all_or_nothing, main_host, read_file, read_file_bytes, run_command,
+  write_file,
 }
 
 // The map is one row of four cells, with a radar at each end that looks along it.
@@ -177,10 +180,80 @@ test "a list of gauges that the run doesn't read is kept" with scenarios {
   })
 }
 
+// Runs the command with a file of these contents at --out, or a link to one.
+fn check_out(contents: [u8], name: Path, is_linked: Bool, options: Str) {
+  write_file("{name}", contents)
+  if is_linked {
+    main_host().run_function(() => file_details.make_symlink(name, "link"))
+  }
+
+  out = if is_linked { "link" } else { "{name}" }
+  outcome = run_command("{required} -o {out} {options} west")
+
+  is_picture = contents is ['P', '6', ' ' | 9..=13, ..]
+  if contents.is_empty() or is_picture {
+    expect outcome == run_with("{options} west") and outcome.exit_code == 0
+    expect read_file_bytes("{name}") == read_file_bytes("map")
+  } else {
+    expect outcome == refused_to_overwrite(out)
+    expect read_file_bytes("{name}") == contents
+  }
+}
+
+test "a file is replaced just if it's empty or a picture, whatever it's called" (
+  rest: List<u8>,
+  is_linked: Bool,
+  is_bare: Bool,
+) with scenarios {
+  // Few random files come close to a picture, so most of these are given a start that does.
+  start = sim.one_of(["", "P", "P6", "P6\n", "P6 ", "P5\n", "p6\n", " P6\n", "# A list\nP6\n"])
+  name: Path = if Sim.below(2) == 0 { "old.ppm" } else { "old.scan" }
+  options = if is_bare { "--zoom 1 --bare" } else { "--zoom 1 --gauges gauges" }
+  with_tool(() => check_out(concat([start, rest]), name, is_linked, options))
+}
+
+test "only white space may follow a picture's P6" with scenarios {
+  with_tool(() => {
+    for byte in 0..256 {
+      check_out(['P', '6', u8(byte)], "old", false, "--zoom 1 --bare")
+    }
+  })
+}
+
+test "an empty file is replaced, and one that stops short of P6 and a space isn't" with scenarios {
+  with_tool(() => check_out(each("", "\n", "P", "P6"), "old", each(false, true), "--zoom 1"))
+}
+
+test "a file that can't be read is kept, whatever it holds" with scenarios {
+  contents = each("", "P6\n", "notes")
+  with_tool(() => {
+    write_file("map", contents)
+    main_host().run_function(() => file_details.chmod("map", 0o200))
+    expect run_with("west")
+      == CommandResult { exit_code: 3, stderr: "radar-mosaic: map: access is denied\n" }
+    expect read_file("map") == contents
+  })
+}
+
 test "a picture that can't be saved is an error" with scenarios {
   with_tool(() => {
     expect run_command("{required} -o lost/map west")
       == CommandResult { exit_code: 3, stderr: "radar-mosaic: lost/map: no such file or folder\n" }
+  })
+}
+
+test "/dev/null takes a picture, and a folder or a pipe doesn't" with scenarios {
+  with_tool(() => {
+    expect run_command("{required} -o /dev/null west") == run_with("west")
+
+    write_file("folder/notes", "notes")
+    expect run_command("{required} -o folder west")
+      == CommandResult { exit_code: 3, stderr: "radar-mosaic: folder: it's a folder\n" }
+
+    main_host().run_function(() => file_details.make_pipe("pipe", 0o600))
+    reason = "it's a pipe, a socket or a device that can't be used here"
+    expect run_command("{required} -o pipe west")
+      == CommandResult { exit_code: 3, stderr: "radar-mosaic: pipe: {reason}\n" }
   })
 }
 

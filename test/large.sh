@@ -41,4 +41,19 @@ expect_line 'no data: 0 of 100,000,000$'
 expect_line 'Far .* 2.73$'
 height=$(head -n 2 map.ppm | sed -n '2s/^10000 //p')
 [ "$(wc -c < map.ppm)" -eq $((19 + 3 * 10000 * height)) ]
-rm map.ppm
+
+# That picture can be replaced.
+printf 'southwest 0 0\ncell 30\ncolumns 10\nrows 10\n' > small
+"$PROGRAM" --grid small --scale "$scale" --bare --zoom 1 -o map.ppm a.scan > table
+[ "$(wc -c < map.ppm)" -eq $((13 + 3 * 10 * 10)) ]
+
+# The largest grid takes several seconds, and a scan that arrives at --out meanwhile is kept.
+"$PROGRAM" --grid grid --scale "$scale" -o late.scan a.scan > table 2> error &
+sleep 1
+cp b.scan late.scan
+status=0
+wait $! || status=$?
+cmp b.scan late.scan
+[ "$status" -eq 2 ]
+[ ! -s table ]
+grep -qx "radar-mosaic: --out would overwrite late.scan, which isn't a PPM picture" error
