@@ -5,9 +5,6 @@
   little, so that a small, strong echo is never lost in a large cell. The price is that a cell counts
   as seen when only a part of it was: a gauge under a blocked gate reads 0.00 mm/h if a dry gate
   reaches 1 m into its cell. Sampling each cell's center would do the opposite.
-- **Should `--out` replace a file that isn't a picture?** It does, unless the file is an input. So
-  `-o *.scan`, with the picture's name left out, destroys the first scan, and maps the rest without
-  that radar. It could refuse to replace anything but a PPM.
 - **Who has to be able to tell no data from dry air?** The check on a scale assumes ordinary color
   vision. Asking for a difference in lightness would also serve color-blind readers and gray printouts,
   but would refuse more scales.
@@ -28,6 +25,8 @@
 5. A rain rate gets the color of the band with the largest lower bound that isn't above it.
 6. A stronger echo never gives a lower rain rate.
 7. The picture and the table agree at every gauge.
+8. A run never changes a file that holds anything but a PPM picture.
+9. A refused run saves nothing and prints no table.
 
 ## Other rules
 - A gate that only touches a cell's edge, or overlaps it by less than a millimeter, doesn't cover it.
@@ -60,4 +59,8 @@
   clear of other numbers, and nearer to its own ring than to any other. If there's no such place, the
   ring has no number, and the gauge is still in the table. A larger `--zoom` makes room, except
   between gauges in one cell, which share a ring that has room for two numbers.
-- The picture replaces the `--out` file, unless that's one of the inputs.
+- The white space after a picture's `P6` is a space, tab, LF, vertical tab, form feed or CR. The rest
+  of the file isn't looked at, so a picture that's cut short is replaced.
+- An `--out` that's one of the run's inputs is refused as an input, even if it's empty. One that
+  can't be read exits with 3, even if it's empty or a picture.
+- `--out` is checked once the inputs are read, and again just before the save.

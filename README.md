@@ -30,7 +30,12 @@ It prints this. The numbers match the markers on the map, though a crowded marke
 | `--zoom 4` | Sets how many pixels wide a cell is. The default is as many as fit in 800, or else 1. |
 | `--bare` | Draws only the cells, with no legend and no markers. |
 
-It exits with 2 for a bad option or input file, and with 3 if the output can't be written.
+`--out`, or `-o`, may name a new file, an empty one, `/dev/null`, or a PPM picture, which is a file that
+begins with `P6` and white space. Its name doesn't matter, and a link is judged by the file that it
+leads to. Any other file is left as it was.
+
+It exits with 2 for a bad option or input file, or an `--out` that holds something else. It exits with
+3 if the output can't be written, or if `--out` is a folder, a pipe or a file that can't be read.
 
 ## The files
 All are text. Blank lines, and lines that start with `#`, are skipped. A place is km east and km north
@@ -84,6 +89,7 @@ The proofs hold for every input, in a run that doesn't panic or run out of memor
 | In the usual picture, the middle of each gauge's cell has the color for what the table says, however the markers overlap. The legend covers none of the map. | How the markers and the legend look, that markers stay near their gauges, and that each number is whole and beside its own ring, are only tested. |
 | Each gauge has a row in the table, with the values of the cell that it's in. A cell with no data gets "no data", and never a number. The count of such cells is exact. | Laying out the table and the summary is only tested. |
 | A run that's refused saves no picture and prints no table. The table is only printed once the picture is saved. | That an input is never overwritten, and that a crash or a failing disk leaves the old picture or the new one, are only tested. |
+| Saving the picture is the only way that a run changes a file. If a plain file is found there just before the save, it's only saved over if it's empty or begins with `P6` and white space. | A file that another program puts there during the save itself is still replaced. That a new file, an empty one or a picture is accepted is only tested, as are links, folders, pipes and the exit codes. |
 
 That the command hands the same mosaic, law and gauges to the picture and the table is only tested too.
 

@@ -10,10 +10,14 @@ import input/scan_file { Scan }
 import mosaic/composite { Mosaic }
 import mosaic/grid { Grid }
 import mosaic/rain { Coefficient, RainLaw }
+import picture/canvas { Canvas }
 import picture/painter { Zoom }
 import picture/scale { Scale }
 import picture/sheet
 import ./report
+
+// No other code changes a file.
+claim never uses files except [files.read, save_picture]
 
 // Merges one time slot's radar scans into a map of rain rates.
 data Options {
@@ -92,6 +96,47 @@ fn refuse_to_overwrite_input(options: Options) {
   }
 }
 
+// Whether there's a file here that's neither empty nor a picture. What isn't a plain file is left
+// to the save, which takes only /dev/null, since reading a pipe would wait.
+fn holds_other_data(path: Path) -> Bool {
+  claim never uses files except [files.read]
+  claim every contents: List<u8> {
+    if succeeds and io.holds(path.display(), contents) {
+      result
+        == ((any io.stat(at) returned found { at == path and found?.kind == :file })
+          and contents.size > 0
+          and contents is not ['P', '6', ' ' | 9..=13, ..])
+    }
+  }
+
+  if io.stat(path)?.kind != :file { return false }
+  var start: [u8; 3] = [0; 3]
+  size = io.open(path).read_at(0, edit start)
+  size > 0 and not canvas.starts_like_ppm(start[..size])
+}
+
+fn refuse_to_overwrite_other_data(out: Path) {
+  claim if succeeds { last holds_other_data(path) returned false and path == out }
+
+  is_in_the_way = holds_other_data(out) catch e { fail Failure.write_failed(e.unquoted()) }
+  if is_in_the_way {
+    fail Failure.bad_input("--out would overwrite {out.display()}, which isn't a PPM picture")
+  }
+}
+
+fn save_picture(picture: Canvas, out: Path) {
+  claim before io.save_with(saved, _) {
+    last holds_other_data(checked) returned false and checked == saved
+  }
+
+  claim never uses files except [files.read, io.save_with]
+
+  refuse_to_overwrite_other_data(out)
+  io.save_with(out, add => picture.write_ppm(add)) catch e {
+    fail Failure.write_failed(e.unquoted())
+  }
+}
+
 fn run(options: Options) {
   // A run that's refused saves nothing and prints nothing.
   claim if fails Failure.bad_input(_) { io.save_with never called and io.write_stdout never called }
@@ -112,17 +157,18 @@ fn run(options: Options) {
   scan = load_scans(options.scans)
   refuse_to_overwrite_input(options)
 
+  // The mosaic can take minutes, so this spares the wait. The save looks again.
+  refuse_to_overwrite_other_data(options.out.path())
+
   mosaic = Mosaic(grid, scan.rays)
-  canvas = if options.bare {
+  picture = if options.bare {
     painter.paint_map(mosaic, law, shades, zoom)
   } else {
     places = gauges.map(gauge => gauge.place)
     sheet.draw(mosaic, law, scale, shades, zoom, places, report.slot_name(scan.slot))
   }
 
-  io.save_with(options.out.path(), add => canvas.write_ppm(add)) catch e {
-    fail Failure.write_failed(e.unquoted())
-  }
+  save_picture(picture, options.out.path())
 
   var text = report.summary(scan.slot, mosaic)
   if not gauges.is_empty() { text += "\n" + report.gauge_table(gauges, mosaic, law) }

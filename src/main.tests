@@ -8,14 +8,15 @@ import mosaic/grid { Coordinate, Position }
 import mosaic/model { Beam }
 import mosaic/scenes { Scene, random_scene }
 import server/scenarios {
-  CommandResult, check_all_or_nothing, main_host, read_file, read_file_bytes, run_command,
-  write_file,
+  CommandResult, check_all_or_nothing, check_concurrent, main_host, read_file, read_file_bytes,
+  run_command, write_file,
 }
 
 // The map is one row of four cells, with a radar at each end that looks along it.
 const grid_text = "southwest 0 0\ncell 1\ncolumns 4\nrows 1\n"
 const scale_text = "no-data #303030\nfrom 0 #ffffff\nfrom 0.5 #0000ff\nfrom 10 #ff0000\n"
 const gauges_text = "0.5 0.5 Dam\n1.5 0.5 Mill Weir\n2.5 0.5 Gorge\n3.5 0.5 Ford\n9 9 Coast\n"
+const earlier_picture = "P6\n1 1\n255\nrgb"
 
 fn scan_text(east: Int, azimuth: Int, gates: Str) -> Text {
   """
@@ -109,12 +110,12 @@ test "a bad file is named, with its line" with scenarios {
 test "one bad file of any kind leaves the earlier picture, and prints no table" with scenarios {
   bad = each("grid", "scale", "gauges", "west", "east")
   with_tool(() => {
-    write_file("map", "an earlier picture")
+    write_file("map", earlier_picture)
     write_file(bad, "nonsense\n")
     outcome = run_with("--gauges gauges west east")
     expect (outcome.exit_code, outcome.stdout) == (2, "")
     expect outcome.stderr.starts_with("radar-mosaic: {bad}:1: expected ")
-    expect read_file("map") == "an earlier picture"
+    expect read_file("map") == earlier_picture
   })
 }
 
@@ -259,9 +260,15 @@ test "/dev/null takes a picture, and a folder or a pipe doesn't" with scenarios 
 
 test "whatever fails, the picture is the old one or the new one" with scenarios {
   with_tool(() => {
-    write_file("map", "an earlier picture")
+    write_file("map", earlier_picture)
     check_all_or_nothing("{required} -o map --bare --zoom 1 west east")
   })
+}
+
+test "two runs can save to one place at once, and neither refuses the other's picture"
+    with scenarios {
+  command = "{required} -o map --bare --zoom 1"
+  with_tool(() => check_concurrent("{command} west", "{command} east"))
 }
 
 // The model: the greatest of a cell's valid gates, and its rate straight from the formula.

@@ -108,6 +108,14 @@ pub fn Canvas.write_ppm<E>(self, add: fn([u8]) fails E) fails E {
   }
 }
 
+// As PPM has it, with the vertical tab that `is_space` leaves out.
+const white_space = ascii_set(" \t\n\u{b}\u{c}\r")
+
+// Whether a file begins as a binary PPM does. Its first three bytes are enough to tell.
+pub fn starts_like_ppm(file: [u8]) -> Bool {
+  file is ['P', '6', next, ..] and white_space.has(next)
+}
+
 test "a PPM has its header, and then red, green and blue for each pixel from the top left" {
   var file = List<u8>()
   Canvas(3, 2, (x, y) => Color { red: u8(x), green: u8(y), blue: 9 })
