@@ -181,6 +181,61 @@ test "a list of gauges that the run doesn't read is kept" with scenarios {
   })
 }
 
+// Two cells, each with its own radar and gauge.
+fn with_weir_and_ford(scene: fn()) {
+  with_tool(() => {
+    write_file("grid", "southwest 0 0\ncell 1\ncolumns 2\nrows 1\n")
+    write_file("scale", "no-data #2b2b2e\nfrom 0 #f6f3ea\nfrom 10 #f7dc3c\n")
+    write_file("gauges", "0.5 0.5 Weir\n1.5 0.5 Ford\n")
+    for (name, east, dbz) in [("a.scan", 0.5, 40), ("b.scan", 1.5, 23)] {
+      sweep = "sweep elevation 0 beam 1 start 0 length 0.25 gates 1"
+      write_file(name, "slot 2027-01-07T06:00:00Z\nsite {east} 0.5\n{sweep}\nray 0 {dbz}\nend\n")
+    }
+
+    scene()
+  })
+}
+
+fn run_to(out: Str, scans: Str) -> CommandResult {
+  run_command("{required} --gauges gauges -o {out} {scans}")
+}
+
+fn weir_and_ford_table(gaps: Int, rows: [Str]) -> CommandResult {
+  summary = "2027-01-07 06:00:00 UTC\nCells with no data: {gaps} of 2"
+  CommandResult { stdout: "{summary}\n\n{rows.join("\n")}\n" }
+}
+
+test "a run replaces the last one's picture, or an empty file, but not a note" with scenarios {
+  with_weir_and_ford(() => {
+    expect run_to("latest", "a.scan b.scan") == weir_and_ford_table(0, [
+      "#  gauge    dBZ   mm/h",
+      "1  Weir   40.00  11.53",
+      "2  Ford   23.00   1.00",
+    ])
+
+    first = read_file_bytes("latest")
+    expect run_to("latest", "b.scan") == weir_and_ford_table(1, [
+      "#  gauge    dBZ     mm/h",
+      "1  Weir       -  no data",
+      "2  Ford   23.00     1.00",
+    ])
+    expect read_file_bytes("latest") != first
+
+    write_file("empty.ppm", "")
+    expect run_to("empty.ppm", "a.scan") == weir_and_ford_table(1, [
+      "#  gauge    dBZ     mm/h",
+      "1  Weir   40.00    11.53",
+      "2  Ford       -  no data",
+    ])
+
+    write_file("notes.ppm", "P60 culvert is blocked\n")
+    expect run_to("notes.ppm", "a.scan") == refused_to_overwrite("notes.ppm")
+    expect run_to("a.scan", "b.scan") == refused_to_overwrite("a.scan")
+    expect run_to("a.scan", "a.scan b.scan")
+      == refused("--out would overwrite a.scan, which is an input")
+  })
+}
+
 // Runs the command with a file of these contents at --out, or a link to one.
 fn check_out(contents: [u8], name: Path, is_linked: Bool, options: Str) {
   write_file("{name}", contents)
