@@ -27,6 +27,7 @@
 7. The picture and the table agree at every gauge.
 8. A run never changes a file that holds anything but a PPM picture.
 9. A refused run saves nothing and prints no table.
+10. The stripes of no data can be seen, whatever its color.
 
 ## Other rules
 - A gate that only touches a cell's edge, or overlaps it by less than a millimeter, doesn't cover it.
@@ -49,6 +50,8 @@
 - The stripes of no data are a shade of its color, and every band has to stand out from both. With
   `--blend`, so does every blended shade. To stand out is to be at least 64 of 255 apart in red, green
   or blue, and 0.1 apart in Oklab once 5% of white is added for the glare on a screen.
+- The stripes are lighter on a dark color, and darker on a light one. To be seen is to have a WCAG
+  contrast ratio of at least 1.15 with their ground.
 - `--blend` splits a band into six shades, which get halfway to the next band's color. It leaves the
   first band, the last, and any that's narrower than 0.06 mm/h flat.
 - A map is at most 10,000 pixels each way. If it's narrower than its legend, the space beside it is

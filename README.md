@@ -92,6 +92,7 @@ The proofs hold for every input, in a run that doesn't panic or run out of memor
 | Saving the picture is the only way that a run changes a file. If a plain file is found there just before the save, it's only saved over if it's empty or begins with `P6` and white space. | A file that another program puts there during the save itself is still replaced. That a new file, an empty one or a picture is accepted is only tested, as are links, folders, pipes and the exit codes. |
 
 That the command hands the same mosaic, law and gauges to the picture and the table is only tested too.
+So is that the stripes of no data show on their ground, though that test tries every color.
 
 The tests compare the geometry with two models that share no code with it. One samples points in each
 gate, on one small grid. The other clips each cell to each beam, and is tried on made-up scenes with

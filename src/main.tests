@@ -7,6 +7,8 @@ import mosaic/echo { Cell, Decibels, Gate }
 import mosaic/grid { Coordinate, Position }
 import mosaic/model { Beam }
 import mosaic/scenes { Scene, random_scene }
+import picture/color { Color }
+import picture/eye { shows_on }
 import server/scenarios {
   CommandResult, check_all_or_nothing, check_concurrent, main_host, read_file, read_file_bytes,
   run_command, write_file,
@@ -545,6 +547,42 @@ test "--blend shades the usual map and its legend, whose labels stay the same" w
     }
 
     expect shades.size == 5 and shades.has("bc00bc")
+  })
+}
+
+fn Picture.color(self, x: Int, y: Int) -> Color {
+  rgb = @rgb(x, y)
+  Color { red: rgb[0], green: rgb[1], blue: rgb[2] }
+}
+
+test "the saved picture has stripes that show, whatever the color of no data" (
+  ground: Color,
+  is_bare: Bool,
+  is_blended: Bool,
+) with scenarios {
+  no_data = codec.hex([ground.red, ground.green, ground.blue])
+  dry = if ground.green < 128 { "ffffff" } else { "000000" }
+  options = "{if is_bare { "--bare" } else { "" }} {if is_blended { "--blend" } else { "" }}"
+  with_tool(() => {
+    write_file("scale", "no-data #{no_data}\nfrom 0 #{dry}\n")
+    write_file("west", west_scan("B B B B"))
+    expect run_with("--zoom 8 {options} west").exit_code == 0
+
+    // Each row of a cell's pixels is mostly the ground, and has a stripe across it.
+    picture = read_picture(1, 8)
+    for y in 0..8 {
+      row = List.filled_by(8, x => picture.color(x, y))
+      expect row.count(pixel => pixel == ground) == 6
+      expect row.count(pixel => shows_on(pixel, ground)) == 2
+    }
+  })
+}
+
+test "a band that's near only the stripes of a light gray is refused" with scenarios {
+  with_tool(() => {
+    write_file("scale", "no-data #b0b0b0\nfrom 0 #ffffff\nfrom 10 #606060\n")
+    expect run_with("--gauges gauges west")
+      == refused("scale: the color from 10.00 looks too much like no data")
   })
 }
 
