@@ -1,21 +1,9 @@
 # Notes
 
 ## Open questions
-- **When does a gate cover a cell?** SPEC.md doesn't say. Here it does if their areas overlap, however
-  little, so that a small, strong echo is never lost in a large cell. The price is that a cell counts
-  as seen when only a part of it was: a gauge under a blocked gate reads 0.00 mm/h if a dry gate
-  reaches 1 m into its cell. Sampling each cell's center would do the opposite.
-- **Who has to be able to tell no data from dry air?** The check on a scale assumes ordinary color
-  vision. Asking for a difference in lightness would also serve color-blind readers and gray printouts,
-  but would refuse more scales.
-- **May markers hide rain?** A ring and its number cover the cells under them, which on the sample is
-  up to 9 km by 3, in a black that's close to its no data. Only `--bare` shows those cells.
-- **Should the grid, the scale and the gauges need an `end` line, as a scan does?** They don't, since
-  people write them by hand. So one that's cut short may be accepted, without its last bands or gauges.
-- **Flat bands or blended ones?** SPEC.md gives a value its band's color, and also speaks of blended
-  bands. The picture is flat unless `--blend` asks for shades within each band.
-- **What do the radars' files look like?** SPEC.md gives no formats, so they're invented here, and
-  README.md describes them.
+- **Does anything else write to `--out` while the picture is being saved?** Rule 8 assumes not. The
+  last check comes just before the save, so a file that another program puts there during the save
+  itself is replaced. That's a moment for a usual picture, and a few seconds for the largest.
 
 ## Rules that must always hold
 1. A missing or blocked gate never changes a cell, and is never taken for zero rain.
@@ -30,6 +18,8 @@
 10. The stripes of no data can be seen, whatever its color.
 
 ## Other rules
+- A gate covers each cell that it overlaps, and a gauge reads its cell. So a gauge under a blocked gate
+  takes the value of the valid gates that reach its cell.
 - A gate that only touches a cell's edge, or overlaps it by less than a millimeter, doesn't cover it.
 - A gate's distance along the ground is its range times the cosine of the elevation. The Earth's
   curve is ignored, and sweeps at every elevation count alike.
@@ -37,9 +27,11 @@
   narrower than 180°.
 - One bad file stops the run, and nothing is saved or printed. To go on without that radar, leave its
   file out.
+- The files' formats are those in README.md.
 - A line of any file may end with LF, CR LF or CR.
 - A scan with no `end` line is refused, since it may have been cut short. One with no sweeps, from a
   radar that's down, is accepted.
+- The grid, the scale and the gauges need no `end` line, so one that's cut short may be accepted.
 - A number such as -99 or -999 is refused as a gate, and isn't read as missing or as dry.
 - Scans from different slots are refused, and so is a slot outside the years 0 to 9999 in UTC.
 - A rate is rounded to 0.01 mm/h before its band is chosen, so the picture agrees with the table.
@@ -50,13 +42,15 @@
 - The stripes of no data are a shade of its color, and every band has to stand out from both. With
   `--blend`, so does every blended shade. To stand out is to be at least 64 of 255 apart in red, green
   or blue, and 0.1 apart in Oklab once 5% of white is added for the glare on a screen.
+- The check on a scale assumes ordinary color vision.
 - The stripes are lighter on a dark color, and darker on a light one. To be seen is to have a WCAG
   contrast ratio of at least 1.15 with their ground.
+- Bands are flat unless `--blend` is given.
 - `--blend` splits a band into six shades, which get halfway to the next band's color. It leaves the
   first band, the last, and any that's narrower than 0.06 mm/h flat.
 - A map is at most 10,000 pixels each way. If it's narrower than its legend, the space beside it is
   drawn as no data.
-- Markers are drawn over the cells around a gauge, and `--bare` shows them all. The inside of a ring
+- Markers may hide the cells around a gauge, and `--bare` shows those cells. The inside of a ring
   always shows the map, even where that cuts into a close neighbor's ring.
 - A gauge's number goes to the right of its ring, to the left, above or below, wherever it's whole,
   clear of other numbers, and nearer to its own ring than to any other. If there's no such place, the

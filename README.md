@@ -75,6 +75,14 @@ One band has to start at 0. A scale is refused if a band could be mistaken for n
 
     57.2 40.6 Mill Weir
 
+## Limits
+- A gate covers each cell that it overlaps, and a gauge reads its cell, so a gauge under a blocked gate
+  takes the value of the valid gates that reach its cell, even if they're dry.
+- The check on a scale assumes ordinary color vision, so a color-blind reader may still take a band for
+  no data.
+- Markers may hide the cells around a gauge, and `--bare` shows those cells.
+- The grid, the scale and the gauges need no `end` line, so one that's cut short may be accepted.
+
 ## What's proved, and what's only tested
 The proofs hold for every input, in a run that doesn't panic or run out of memory.
 
