@@ -12,10 +12,13 @@
 4. No data looks clearly different from dry air, and from any rain, however the scale is edited.
 5. A rain rate gets the color of the band with the largest lower bound that isn't above it.
 6. A stronger echo never gives a lower rain rate.
-7. The picture and the table agree at every gauge.
+7. The picture and the table agree at every gauge, for totals as for rates.
 8. A run never changes a file that holds anything but a PPM picture.
 9. A refused run saves nothing and prints no table.
 10. The stripes of no data can be seen, whatever its color.
+11. A gap never passes for dry weather: each total that has one is marked, in the tables and the
+    picture, and no complete total is.
+12. Another scan never lowers a total, and neither the scans' order nor a repeated scan changes one.
 
 ## Other rules
 - A gate covers each cell that it overlaps, and a gauge reads its cell. So a gauge under a blocked gate
@@ -33,10 +36,12 @@
   radar that's down, is accepted.
 - The grid, the scale and the gauges need no `end` line, so one that's cut short may be accepted.
 - A number such as -99 or -999 is refused as a gate, and isn't read as missing or as dry.
-- Scans from different slots are refused, and so is a slot outside the years 0 to 9999 in UTC.
+- Without a period, scans from different slots are refused.
+- A slot, `--from` or `--to` that's outside the years 0 to 9999 in UTC is refused.
 - A rate is rounded to 0.01 mm/h before its band is chosen, so the picture agrees with the table.
   Rates aren't capped for hail.
 - `-a` and `-b` have to be above 0, and are refused if 100 dBZ would give more than about 9e16 mm/h.
+  With a period, that limit is on the sum of that rate over all the slots, whatever the scans hold.
 - A cell includes its west and south edges, so a gauge on the grid's east or north edge is off the map.
 - Two bands can't have the same lower bound.
 - The stripes of no data are a shade of its color, and every band has to stand out from both. With
@@ -61,3 +66,13 @@
 - An `--out` that's one of the run's inputs is refused as an input, even if it's empty. One that
   can't be read exits with 3, even if it's empty or a picture.
 - `--out` is checked once the inputs are read, and again just before the save.
+- A scan with no sweeps counts as its slot's scan, though it sees nothing. A period with no scan in it
+  isn't refused, and is all no data.
+- With a period, a scan is read once for its slot, and again when that slot is merged. It's refused if
+  its slot has changed by then. A scan from a pipe can't be read again, so it's held in memory.
+- In a catchment's mean, a cell that was never seen counts as 0, which is why it's a lower bound.
+- `seen` is 100% only for a complete total, but may be 0% for a lower bound.
+- A catchment's last corner is joined to its first. Corners may repeat, an outline may cross itself,
+  and two catchments may have the same name.
+- The dots of a gap have the color of no data's ground. One of them touches the cell's middle pixel,
+  so it shows inside a gauge's ring.
