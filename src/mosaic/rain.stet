@@ -45,6 +45,12 @@ pub fn RainLaw.rate(self, dbz: Dbz) -> Rate {
   @rates[dbz.units - weakest.units]
 }
 
+pub fn RainLaw.highest_rate(self) -> Rate {
+  claim every dbz: Dbz { @rate(dbz) <= result }
+
+  @rate(strongest)
+}
+
 pub proof fn stronger_echo_never_rains_less(law: RainLaw, weaker: Dbz, stronger: Dbz) {
   require weaker <= stronger
 
