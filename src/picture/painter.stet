@@ -1,10 +1,12 @@
-// Paints a mosaic as a map, with north at the top.
+// Paints a mosaic, or a period's totals, as a map, with north at the top.
 pub module
 
 import mosaic/composite { Mosaic }
 import mosaic/echo { Cell }
-import mosaic/grid { Grid, max_side }
-import mosaic/rain { RainLaw }
+import mosaic/grid { Grid, Position, max_side }
+import mosaic/rain { RainLaw, Rate }
+import mosaic/rainfall { Rainfall }
+import mosaic/total { Depth, Total }
 import ./canvas { Canvas }
 import ./color { Color }
 import ./scale { Scale }
@@ -88,4 +90,78 @@ pub proof fn no_data_never_looks_seen(
 
   claim color_of(:no_data, law, scale, here.0, here.1)
     .stands_out_from(color_of(seen, law, scale, there.0, there.1))
+}
+
+// A cell with a gap needs room for a dot beside its middle.
+pub const min_totals_zoom = 2
+
+// Whether a pixel of a cell with a gap is a dot. x and y count from the cell's top left corner. The
+// dots are laid out from the middle, so that some show inside a gauge's ring at any zoom.
+pub fn is_dot(zoom: Zoom, x: Size, y: Size) -> Bool {
+  middle = zoom / 2
+  if zoom == 2 { return x == 0 and y == 0 }
+  (x - middle).floor_mod(3) == 1 and (y - middle).floor_mod(3) == 1
+}
+
+// The scale's bounds are read as mm.
+pub fn band_color(scale: Scale, depth: Depth) -> Color {
+  scale.band_for(Rate.units(depth.units)).color
+}
+
+// The total of the cell that a pixel of the map is in.
+pub spec fn total_under(rainfall: Rainfall, zoom: Zoom, x: Size, y: Size) -> Total {
+  opaque
+
+  require x < rainfall.grid.columns * zoom, y < rainfall.grid.rows * zoom
+
+  rainfall.total_in(Position { column: x / zoom, row: rainfall.grid.rows - 1 - y / zoom })
+}
+
+// Only a total that has a gap shows the dots.
+pub spec fn is_color_of_total(color: Color, total: Total, scale: Scale, is_on_dot: Bool) -> Bool {
+  opaque
+  match total {
+    :complete(depth) => color == band_color(scale, depth)
+    :at_least(depth, _) => color
+      == if is_on_dot { scale.no_data.ground } else { band_color(scale, depth) }
+    :no_data => color == scale.no_data.ground or color == scale.no_data.stripe
+  }
+}
+
+pub fn paint_totals(rainfall: Rainfall, scale: Scale, zoom: Zoom) -> Canvas {
+  require min_totals_zoom <= zoom <= max_zoom(rainfall.grid)
+
+  claim result.width == rainfall.grid.columns * zoom and result.height == rainfall.grid.rows * zoom
+  claim every y in 0..result.height {
+    every x in 0..result.width {
+      total = total_under(rainfall, zoom, x, y)
+      is_color_of_total(result.pixel(x, y), total, scale, is_dot(zoom, x % zoom, y % zoom))
+    }
+  }
+
+  Grid { columns, rows, .. } = rainfall.grid
+  Canvas(columns * zoom, rows * zoom, (x, y) => {
+    total = rainfall.total_in(Position { column: x / zoom, row: rows - 1 - y / zoom })
+    color_of_total(total, scale, zoom, x, y)
+  })
+}
+
+fn color_of_total(total: Total, scale: Scale, zoom: Zoom, x: Size, y: Size) -> Color {
+  claim is_color_of_total(result, total, scale, is_dot(zoom, x % zoom, y % zoom))
+
+  match total {
+    :no_data => scale.no_data.color_at(x, y)
+    :at_least(_, _) if is_dot(zoom, x % zoom, y % zoom) => scale.no_data.ground
+    :at_least(depth, _) | :complete(depth) => band_color(scale, depth)
+  }
+}
+
+// So every cell with a gap shows both colors, with the band's at its middle.
+pub proof fn a_dot_touches_the_middle(zoom: Zoom) {
+  require zoom >= min_totals_zoom
+
+  spec middle = zoom / 2
+  claim not is_dot(zoom, middle, middle)
+  claim is_dot(zoom, middle - 1, middle - 1)
+    or (middle + 1 < zoom and is_dot(zoom, middle + 1, middle + 1))
 }

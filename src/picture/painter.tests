@@ -1,5 +1,6 @@
 import mosaic/echo { Gate }
 import mosaic/grid { Coordinate, Place }
+import mosaic/period { Period }
 import mosaic/ray { Ray, Sweep }
 import ./scale { Band, Hatch }
 
@@ -14,12 +15,15 @@ fn eastward(north: Coordinate, take gates: List<Gate>) -> Ray {
   Ray(Sweep { site, elevation: 0, beam_width: 0.001, start: 0, gate_length: 1 }, 90, gates)
 }
 
-// The map as text: . is dry, o is wet, and # and / are the two shades of no data.
 fn sketch(zoom: Zoom) -> Text {
   north = eastward(1.5, [:valid(40), :valid(-30), :blocked])
   south = eastward(0.5, [:missing, :valid(39.99), :valid(60)])
   scale = Scale([Band { from: 0, color: dry }, Band { from: 11.53, color: wet }], hatch)
-  canvas = paint_map(Mosaic(basin, [north, south]), RainLaw(200, 1.6), scale, zoom)
+  as_text(paint_map(Mosaic(basin, [north, south]), RainLaw(200, 1.6), scale, zoom))
+}
+
+// The map as text: . is dry, o is wet, and # and / are the two shades of no data.
+fn as_text(canvas: Canvas) -> Text {
   signs = Map.of_pairs([(dry, "."), (wet, "o"), (hatch.ground, "#"), (hatch.stripe, "/")])
 
   var text = ""
@@ -48,4 +52,43 @@ test "north is up, each cell has its band's color, and no data is striped" {
 
 test "the default zoom is always allowed" (grid: Grid) {
   expect default_zoom(grid) <= max_zoom(grid)
+}
+
+// Two slots of half an hour. The north row is seen in both, and the south row only in the first.
+fn sketch_totals(zoom: Zoom) -> Text {
+  north = eastward(1.5, [:valid(40), :valid(-30), :blocked])
+  south = eastward(0.5, [:valid(40), :valid(39.99), :valid(-30)])
+  period = Period(Moment.epoch(), Moment.epoch() + 1h, 30)
+  var rainfall = Rainfall(basin, period, RainLaw(200, 1.6))
+  rainfall.add_slot(Mosaic(basin, [north, south]))
+  rainfall.add_slot(Mosaic(basin, [north]))
+
+  // The southwest cell's 5.765 mm is only in the wet band once it's rounded.
+  scale = Scale([Band { from: 0, color: dry }, Band { from: 5.77, color: wet }], hatch)
+  as_text(paint_totals(rainfall, scale, zoom))
+}
+
+test "a total has its band's color, and is dotted just if it has a gap" {
+  expect sketch_totals(2) == """
+    oo..##
+    oo..##
+    #o#.#.
+    oo....
+
+    """
+  expect sketch_totals(6) == """
+    oooooo......####//
+    oooooo......###//#
+    oooooo......##//##
+    oooooo......#//###
+    oooooo......//####
+    oooooo....../#####
+    oooooo............
+    o#oo#o.#..#..#..#.
+    oooooo............
+    oooooo............
+    o#oo#o.#..#..#..#.
+    oooooo............
+
+    """
 }
