@@ -1,4 +1,4 @@
-// Just enough of a font for a legend: digits, a time, "mm/h" and "no data".
+// Just enough of a font for a legend: digits, a period, "mm/h", "no data" and "gap: at least".
 import ./canvas { Canvas }
 import ./color { Color }
 
@@ -29,10 +29,15 @@ table glyph(letter: u8) -> Str? {
   'U'  => "#...# #...# #...# #...# #...# #...# .###."
   'a'  => "..... ..... .###. ....# .#### #...# .####"
   'd'  => "....# ....# .#### #...# #...# #...# .####"
+  'e'  => "..... ..... .###. #...# ##### #.... .###."
+  'g'  => "..... ..... .#### #...# .#### ....# .###."
   'h'  => "#.... #.... ####. #...# #...# #...# #...#"
+  'l'  => ".##.. ..#.. ..#.. ..#.. ..#.. ..#.. .###."
   'm'  => "..... ..... ##.#. #.#.# #.#.# #.#.# #.#.#"
   'n'  => "..... ..... ####. #...# #...# #...# #...#"
   'o'  => "..... ..... .###. #...# #...# #...# .###."
+  'p'  => "..... ..... ####. #...# ####. #.... #...."
+  's'  => "..... ..... .#### #.... .###. ....# ####."
   't'  => ".#... .#... ####. .#... .#... .#..# ..##."
   else => none
 }

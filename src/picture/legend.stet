@@ -5,6 +5,7 @@ import mosaic/rain { Rate }
 import ./canvas { Canvas }
 import ./color { Color, black, white }
 import ./font { can_draw, draw_text, text_height, text_width }
+import ./painter { is_dot }
 import ./scale { Scale }
 
 // In pixels.
@@ -14,10 +15,14 @@ const swatch_height = 16
 const min_swatch_width = 60
 const row_height = swatch_height + gap + text_height + margin
 
-const unit = "mm/h"
+// What a map shows.
+pub table Subject | unit: Str {
+  rates           | "mm/h"
+  totals          | "mm"
+}
 
 // What a swatch shows: the rates from one bound up to another, which the last band doesn't have.
-type Meaning = rates(from: Rate, to: Rate?) | no_data
+type Meaning = rates(from: Rate, to: Rate?) | gap | no_data
 
 // `left` is in pixels, and `row` counts the legend's rows of swatches.
 data Swatch { meaning: Meaning, left: Int, row: Size }
@@ -25,6 +30,7 @@ data Swatch { meaning: Meaning, left: Int, row: Size }
 fn Meaning.label(self) -> Text {
   match self {
     :rates(from, _) => from.text().without_trailing_zeros()
+    :gap => "gap: at least"
     :no_data => "no data"
   }
 }
@@ -32,7 +38,13 @@ fn Meaning.label(self) -> Text {
 fn Meaning.width(self) -> Int { max(min_swatch_width, text_width(@label()) + gap) }
 
 // `scale` has the bands to label, and `shades` is the scale that the map was painted with.
-pub fn add_legend(map: Canvas, title: Str, scale: Scale, shades: Scale) -> Canvas {
+pub fn add_legend(
+  map: Canvas,
+  title: Str,
+  scale: Scale,
+  shades: Scale,
+  subject: Subject = :rates,
+) -> Canvas {
   require can_draw(title)
 
   // The map is left as it was, and any space beside it is drawn as no data.
@@ -41,8 +53,8 @@ pub fn add_legend(map: Canvas, title: Str, scale: Scale, shades: Scale) -> Canva
     every x in map.width..result.width { result.pixel(x, y) == scale.no_data.color_at(x, y) }
   }
 
-  meanings = meanings_of(scale)
-  heading_width = text_width(title) + 2 * margin + text_width(unit)
+  meanings = meanings_of(scale, subject)
+  heading_width = text_width(title) + 2 * margin + text_width(subject.unit)
   widest = meanings.map(meaning => meaning.width()).max() else panic("no data is always there")
   width = max(map.width, max(heading_width, widest) + 2 * margin)
   swatches = lay_out(meanings, width)
@@ -59,7 +71,7 @@ pub fn add_legend(map: Canvas, title: Str, scale: Scale, shades: Scale) -> Canva
 
   spec blank = sheet
   sheet.fill(0, map.height, width, 1, (_, _) => black)
-  draw_text(edit sheet, margin, heading_top, unit, black)
+  draw_text(edit sheet, margin, heading_top, subject.unit, black)
   draw_text(edit sheet, width - margin - text_width(title), heading_top, title, black)
   for swatch in swatches {
     invariant sheet.is_same_above(blank, map.height)
@@ -70,12 +82,13 @@ pub fn add_legend(map: Canvas, title: Str, scale: Scale, shades: Scale) -> Canva
   sheet
 }
 
-fn meanings_of(scale: Scale) -> List<Meaning> {
+fn meanings_of(scale: Scale, subject: Subject) -> List<Meaning> {
   var meanings = List<Meaning>()
   for at, band in scale.bands {
     meanings.push(:rates(band.from, scale.bands.get(at + 1)?.from))
   }
 
+  if subject is :totals { meanings.push(:gap) }
   meanings + [:no_data]
 }
 
@@ -83,7 +96,7 @@ fn meanings_of(scale: Scale) -> List<Meaning> {
 fn lay_out(meanings: [Meaning], width: Int) -> List<Swatch> {
   var swatches = List<Swatch>(), left = margin, row = 0
   for meaning in meanings {
-    if meaning is :no_data { left += 2 * margin }
+    if meaning is :gap | :no_data { left += 2 * margin }
     if left + meaning.width() > width - margin {
       left = margin
       row += 1
@@ -109,8 +122,15 @@ fn draw_swatch(edit sheet: Canvas, swatch: Swatch, top: Int, shades: Scale) {
 
 // x and y count from the swatch's top left corner.
 fn Meaning.color_at(self, x: Size, y: Size, shades: Scale) -> Color {
-  :rates(from, to) = self else return shades.no_data.color_at(x, y)
-  span = (to else from) - from
-  offset = span.mul_div(x, @width(), :down) else panic("a part of a span fits")
-  shades.band_for(from + offset).color
+  match self {
+    :rates(from, to) => {
+      span = (to else from) - from
+      offset = span.mul_div(x, @width(), :down) else panic("a part of a span fits")
+      shades.band_for(from + offset).color
+    }
+    // The dots may be on any band, so they're shown on them all.
+    :gap if is_dot(swatch_height, x, y) => shades.no_data.ground
+    :gap => shades.bands[x * shades.bands.size / @width()].color
+    :no_data => shades.no_data.color_at(x, y)
+  }
 }

@@ -46,7 +46,7 @@ test "the legend of a blended map shows its shades" {
 }
 
 test "a band is labeled with its lower bound, and a full row wraps" {
-  swatches = lay_out(meanings_of(scale_from([0.5, 10, 100.25])), 240)
+  swatches = lay_out(meanings_of(scale_from([0.5, 10, 100.25]), :rates), 240)
   expect swatches.map(swatch => "{swatch.meaning.label()} at {swatch.left},{swatch.row}")
     == ["0 at 12,0", "0.5 at 72,0", "10 at 132,0", "100.25 at 12,1", "no data at 114,1"]
 }
@@ -63,6 +63,18 @@ test "each swatch has the color of the band that's named below it" {
   for x in 277..366 { expect [hatch.ground, hatch.stripe].has(sheet.pixel(x, 45)) }
   expect has_label(sheet, 276, 61, "no data")
   expect has_label(sheet, 12, 13, "mm/h") and has_label(sheet, 112, 13, title)
+}
+
+test "a legend of totals gives the period and mm, and explains the dots" {
+  period = "{title} to 2027-01-07 06:30:00 UTC"
+  scale = scale_from([5])
+  sheet = add_legend(Canvas(1, 1, (_, _) => white), period, scale, scale, :totals)
+  expect has_label(sheet, 12, 13, "mm") and has_label(sheet, 60, 13, period)
+  expect has_label(sheet, 156, 61, "gap: at least") and has_label(sheet, 342, 61, "no data")
+
+  swatch = Canvas(161, 16, (x, y) => sheet.pixel(157 + x, 39 + y))
+  expect colors_below(swatch, 0)
+    == Set.of([hatch.ground, scale.bands[0].color, scale.bands[1].color])
 }
 
 fn has_label(sheet: Canvas, left: Size, top: Size, text: Str) -> Bool {

@@ -13,6 +13,42 @@ const outer_radius = 7
 
 data Pixel { x: Size, y: Size, color: Color }
 
+// Whether two pictures are alike at a pixel, and at those that touch it.
+pub spec fn is_same_around(one: Canvas, other: Canvas, x: Size, y: Size) -> Bool {
+  every row in 0..other.height {
+    every column in 0..other.width {
+      if touches(column, row, x, y) {
+        column < one.width
+          and row < one.height
+          and one.pixel(column, row) == other.pixel(column, row)
+      }
+    }
+  }
+}
+
+spec fn touches(column: Int, row: Int, x: Int, y: Int) -> Bool {
+  x - 1 <= column <= x + 1 and y - 1 <= row <= y + 1
+}
+
+// Whether the list has this pixel of the map and those that touch it, reading as far as `left` in
+// the row `top`.
+spec fn has_all_before(
+  pixels: [Pixel],
+  map: Canvas,
+  x: Size,
+  y: Size,
+  left: Int,
+  top: Int,
+) -> Bool {
+  every row in 0..map.height {
+    every column in 0..map.width {
+      if touches(column, row, x, y) and (row < top or (row == top and column < left)) {
+        pixels.has(Pixel { x: column, y: row, color: map.pixel(column, row) })
+      }
+    }
+  }
+}
+
 // Draws a ring around the middle of each place's cell, with its number in the list beside it if
 // there's room. The ring is hollow, so that the cell's own color shows. A place that's off the map
 // gets no marker.
@@ -21,9 +57,9 @@ pub fn mark(edit map: Canvas, grid: Grid, zoom: Zoom, places: [Place]) {
 
   claim map.width == old map.width and map.height == old map.height
 
-  // No marker hides the middle of a place's cell.
+  // No marker hides the middle of a place's cell, or the dot beside it that marks a gap.
   claim every place in places {
-    if middle_of(grid, zoom, place) is some((x, y)) { map.pixel(x, y) == (old map).pixel(x, y) }
+    if middle_of(grid, zoom, place) is some((x, y)) { is_same_around(map, old map, x, y) }
   }
 
   // Markers may overlap, and a neighbor's white rim inside a ring would pass for dry air.
@@ -32,7 +68,7 @@ pub fn mark(edit map: Canvas, grid: Grid, zoom: Zoom, places: [Place]) {
     invariant every pixel in kept { is_on(pixel, map) }
     invariant every done in places[..at] {
       if middle_of(grid, zoom, done) is some((x, y)) {
-        kept.has(Pixel { x, y, color: map.pixel(x, y) })
+        has_all_before(kept, map, x, y, 0, map.height)
       }
     }
 
@@ -78,15 +114,14 @@ fn hollow_at(map: Canvas, x: Size, y: Size) -> List<Pixel> {
   require x < map.width, y < map.height
 
   claim every pixel in result { is_on(pixel, map) }
-  spec middle = Pixel { x, y, color: map.pixel(x, y) }
-  claim result.has(middle)
+  claim has_all_before(result, map, x, y, 0, map.height)
 
   var pixels = List<Pixel>()
   for row in max(y - inner_radius, 0)..min(y + inner_radius, map.height) {
-    invariant if row > y { pixels.has(middle) }
+    invariant has_all_before(pixels, map, x, y, 0, row)
 
     for column in max(x - inner_radius, 0)..min(x + inner_radius, map.width) {
-      invariant if row > y or (row == y and column > x) { pixels.has(middle) }
+      invariant has_all_before(pixels, map, x, y, column, row)
 
       if is_in_hollow(column - x, row - y) {
         pixels.push(Pixel { x: column, y: row, color: map.pixel(column, row) })

@@ -2,12 +2,16 @@
 pub module
 
 import mosaic/composite { Mosaic }
-import mosaic/grid { Place }
+import mosaic/grid { Grid, Place }
 import mosaic/rain { RainLaw }
+import mosaic/rainfall { Rainfall }
 import ./canvas { Canvas }
-import ./legend { add_legend }
-import ./markers { mark, middle_of }
-import ./painter { Zoom, cell_under, is_color_of, max_zoom, paint_map }
+import ./legend { Subject, add_legend }
+import ./markers { is_same_around, mark, middle_of }
+import ./painter {
+  Zoom, cell_under, is_color_of, is_color_of_total, is_dot, max_zoom, min_totals_zoom, paint_map,
+  paint_totals,
+}
 import ./scale { Scale }
 
 // Whether a picture shows, at a gauge that's on the map, the same cell as the table does.
@@ -38,20 +42,16 @@ pub fn draw(
 
   claim every place in gauges { shows_gauge(result, mosaic, law, shades, zoom, place) }
 
-  var map = paint_map(mosaic, law, shades, zoom)
+  map = paint_map(mosaic, law, shades, zoom)
   spec bare = map
-  mark(edit map, mosaic.grid, zoom, gauges)
-
-  // allow(slow-guard): it checks one short title, once.
-  sheet = add_legend(map, title, scale, shades)
+  sheet = annotate(map, mosaic.grid, zoom, gauges, title, scale, shades, :rates)
   prove every place in gauges { shows_gauge(sheet, mosaic, law, shades, zoom, place) } by {
     if middle_of(mosaic.grid, zoom, place) is some((x, y)) {
       cell = cell_under(mosaic, zoom, x, y)
       prove mosaic.cell_at(place) == cell
       prove x < bare.width and y < bare.height
       prove is_color_of(bare.pixel(x, y), cell, law, shades)
-      prove map.pixel(x, y) == bare.pixel(x, y)
-      same_pixel(sheet, map, x, y)
+      same_pixel(sheet, bare, x, y)
       prove is_color_of(sheet.pixel(x, y), cell, law, shades)
     } else {
       prove mosaic.cell_at(place) is none
@@ -62,7 +62,73 @@ pub fn draw(
 }
 
 proof fn same_pixel(sheet: Canvas, map: Canvas, x: Size, y: Size) {
-  require sheet.starts_with(map), x < map.width, y < map.height
+  require is_same_around(sheet, map, x, y), x < map.width, y < map.height
 
   claim x < sheet.width and y < sheet.height and sheet.pixel(x, y) == map.pixel(x, y)
+}
+
+// Whether a picture shows, at a gauge that's on the map, the same total as the table does: at the
+// middle of its cell, and at each pixel of the cell that touches the middle, of which one is a dot.
+pub spec fn shows_total(
+  picture: Canvas,
+  rainfall: Rainfall,
+  shades: Scale,
+  zoom: Zoom,
+  place: Place,
+) -> Bool {
+  total = rainfall.total_at(place) else return true
+  (middle_x, middle_y) = middle_of(rainfall.grid, zoom, place) else return false
+  every y in middle_y - 1..=middle_y + 1 {
+    every x in middle_x - 1..=middle_x + 1 {
+      if x >= 0 and y >= 0 and x / zoom == middle_x / zoom and y / zoom == middle_y / zoom {
+        x < picture.width
+          and y < picture.height
+          and is_color_of_total(
+            picture.pixel(x, y),
+            total,
+            shades,
+            is_dot(zoom, x % zoom, y % zoom),
+          )
+      }
+    }
+  }
+}
+
+pub fn draw_totals(
+  rainfall: Rainfall,
+  scale: Scale,
+  shades: Scale,
+  zoom: Zoom,
+  gauges: [Place],
+  title: Str,
+) -> Canvas {
+  require min_totals_zoom <= zoom <= max_zoom(rainfall.grid)
+
+  claim every place in gauges { shows_total(result, rainfall, shades, zoom, place) }
+
+  map = paint_totals(rainfall, shades, zoom)
+  annotate(map, rainfall.grid, zoom, gauges, title, scale, shades, :totals)
+}
+
+// Adds the markers and the legend to a map.
+fn annotate(
+  take map: Canvas,
+  grid: Grid,
+  zoom: Zoom,
+  gauges: [Place],
+  title: Str,
+  scale: Scale,
+  shades: Scale,
+  subject: Subject,
+) -> Canvas {
+  require map.width == grid.columns * zoom, map.height == grid.rows * zoom
+
+  claim every place in gauges {
+    if middle_of(grid, zoom, place) is some((x, y)) { is_same_around(result, old map, x, y) }
+  }
+
+  mark(edit map, grid, zoom, gauges)
+
+  // allow(slow-guard): it checks one short title, once.
+  add_legend(map, title, scale, shades, subject)
 }
