@@ -2,14 +2,18 @@
 import cli
 import io
 import system
-import input/gauge_file
+import time
+import input/gauge_file { Gauge }
 import input/grid_file
 import input/lines { BadInput }
 import input/scale_file
 import input/scan_file { Scan }
 import mosaic/composite { Mosaic }
-import mosaic/grid { Grid }
+import mosaic/grid { Grid, max_side }
+import mosaic/period { Minutes, Period, PeriodError }
 import mosaic/rain { Coefficient, RainLaw }
+import mosaic/rainfall { Rainfall }
+import mosaic/ray { Ray }
 import picture/canvas { Canvas }
 import picture/painter { Zoom }
 import picture/scale { Scale }
@@ -19,13 +23,16 @@ import ./report
 // No other code changes a file.
 claim never uses files except [files.read, save_picture]
 
-// Merges one time slot's radar scans into a map of rain rates.
+// Merges one time slot's radar scans into a map of rain rates, or adds up the rain over a period.
 data Options {
   scans: ScanFiles,      // the scan files, one or more
   grid: cli.File,        // the map grid
   scale: cli.File,       // the color scale
   out: cli.File,         // where to save the picture, as a PPM
-  gauges: cli.File?,     // the gauges to print rain rates for
+  gauges: cli.File?,     // the gauges to print rain rates or totals for
+  from: Text?,           // the first slot of a period to add up, such as 2027-01-07T06:00:00Z
+  to: Text?,             // the end of that period, which isn't a slot
+  step: Minutes?,        // the minutes from one of its slots to the next
   blend: Bool,           // shade each band toward the next one's color
   bare: Bool,            // draw only the cells, with no legend or gauges
   zoom: Zoom?,           // how many pixels wide a cell is (by default, as many as fit in 800)
@@ -36,11 +43,30 @@ data Options {
 type ScanFiles = List<cli.File> where it.size > 0
 
 Options is cli.Cli {
-  scans as "SCAN", out as "-o --out", a as "-a NUMBER", b as "-b NUMBER"
+  scans as "SCAN",
+  out as "-o --out",
+  a as "-a NUMBER",
+  b as "-b NUMBER",
+  from as "--from TIME",
+  to as "--to TIME",
+  step as "--every MINUTES"
 }
 
 // The ways that a run can fail. Each one holds the message for the user.
 type Failure = bad_input(Text) | write_failed(Text)
+
+// What a run goes by, whether it's for one slot or a period.
+data Setup {
+  law: RainLaw,
+  grid: Grid,
+  zoom: Zoom,
+  scale: Scale,
+  shades: Scale,
+  gauges: List<Gauge>,
+}
+
+// What a run saves and prints.
+data Results { picture: Canvas, text: Text }
 
 fn load<T: Owned>(file: cli.File, parse: fn(Str) -> T fails BadInput) -> T {
   text = io.read_text(file.path()) catch e { fail Failure.bad_input(e.unquoted()) }
@@ -67,11 +93,84 @@ fn load_scans(files: ScanFiles) -> Scan {
   all
 }
 
+// Where to get a scan again when its slot's turn comes. A pipe can be read only once.
+type Source = file(file: cli.File, slot: Moment) | held(List<Ray>)
+
+// Checks every file, and groups those in the period by their slot. Their rays aren't kept, so that
+// only one slot's are in memory at a time.
+fn group_by_slot(files: ScanFiles, period: Period) -> Map<Size, List<Source>> {
+  var slots = Map<Size, List<Source>>()
+  for file in files {
+    scan = load(file, scan_file.parse)
+    index = match period.timing(scan.slot) {
+      :slot(index) => index
+      :outside => continue
+      :between_slots => fail Failure.bad_input(
+        "{file} is for {report.slot_name(scan.slot)}, which is between two of the period's slots"
+      )
+    }
+
+    found = io.stat(file.path()) catch e { fail Failure.bad_input(e.unquoted()) }
+    source: Source = if found?.kind == :file { :file(file, scan.slot) } else { :held(scan.rays) }
+    slots.get_or_insert(index, []).push(source)
+  }
+
+  slots
+}
+
+fn load_rays(source: Source) -> List<Ray> {
+  match source {
+    :held(rays) => rays
+    :file(file, slot) => {
+      scan = load(file, scan_file.parse)
+      if scan.slot != slot {
+        fail Failure.bad_input("{file} changed its slot during the run")
+      }
+
+      scan.rays
+    }
+  }
+}
+
+fn choose_period(options: Options) -> Period? {
+  match (options.from, options.to, options.step) {
+    (none, none, none) => none
+    (some(from), some(to), some(step)) => Period(
+      parse_time("--from", from),
+      parse_time("--to", to),
+      step,
+    ) catch PeriodError(e) {
+      fail Failure.bad_input(e.message)
+    }
+    else => fail Failure.bad_input("a period needs all three of --from, --to and --every")
+  }
+}
+
+fn parse_time(option: Str, word: Str) -> Moment {
+  time.parse(word) else fail Failure.bad_input(
+    "{option} needs a time such as 2027-01-07T06:00:00Z, but found \"{word}\""
+  )
+}
+
 fn choose_zoom(asked: Zoom?, grid: Grid) -> Zoom {
   zoom = asked else painter.default_zoom(grid)
   limit = painter.max_zoom(grid)
   if zoom > limit {
     fail Failure.bad_input("--zoom can be at most {limit} for this grid")
+  }
+
+  zoom
+}
+
+fn choose_totals_zoom(asked: Zoom?, grid: Grid) -> Zoom {
+  least = painter.min_totals_zoom
+  if painter.max_zoom(grid) < least {
+    fail Failure.bad_input("with a period, a grid can be at most {max_side / least} cells each way")
+  }
+
+  zoom = choose_zoom(asked else max(least, painter.default_zoom(grid)), grid)
+  if zoom < least {
+    fail Failure.bad_input("with a period, --zoom has to be at least {least}")
   }
 
   zoom
@@ -137,28 +236,16 @@ fn save_picture(picture: Canvas, out: Path) {
   }
 }
 
-fn run(options: Options) {
-  // A run that's refused saves nothing and prints nothing.
-  claim if fails Failure.bad_input(_) { io.save_with never called and io.write_stdout never called }
-
-  // A table is never printed beside an older picture.
-  claim before io.write_stdout(_) { io.save_with returned _ }
-  claim before io.save_with(_, _) { refuse_to_overwrite_input returned _ }
-
-  law = RainLaw(options.a, options.b) catch _ {
-    fail Failure.bad_input("-a and -b give rain rates that are too large to hold")
-  }
-
-  grid = load(options.grid, grid_file.parse)
-  zoom = choose_zoom(options.zoom, grid)
-  scale = load(options.scale, scale_file.parse)
-  shades = if options.blend { blend(scale) } else { copy scale }
-  gauges = if options.gauges is some(file) { load(file, gauge_file.parse) } else { [] }
-  scan = load_scans(options.scans)
+// A mosaic can take minutes, so this spares the wait. The save looks again.
+fn check_out_early(options: Options) {
   refuse_to_overwrite_input(options)
-
-  // The mosaic can take minutes, so this spares the wait. The save looks again.
   refuse_to_overwrite_other_data(options.out.path())
+}
+
+fn map_one_slot(options: Options, setup: Setup) -> Results {
+  Setup { law, grid, zoom, scale, shades, gauges } = setup
+  scan = load_scans(options.scans)
+  check_out_early(options)
 
   mosaic = Mosaic(grid, scan.rays)
   picture = if options.bare {
@@ -168,11 +255,67 @@ fn run(options: Options) {
     sheet.draw(mosaic, law, scale, shades, zoom, places, report.slot_name(scan.slot))
   }
 
-  save_picture(picture, options.out.path())
-
   var text = report.summary(scan.slot, mosaic)
   if not gauges.is_empty() { text += "\n" + report.gauge_table(gauges, mosaic, law) }
-  io.write_stdout(text) catch e { fail Failure.write_failed(e.unquoted()) }
+  Results { picture, text }
+}
+
+fn add_up_period(options: Options, setup: Setup, period: Period) -> Results {
+  Setup { law, grid, zoom, scale, shades, gauges } = setup
+  var rainfall = Rainfall(grid, period, law) catch _ {
+    fail Failure.bad_input("-a and -b give totals that are too large to hold")
+  }
+
+  slots = group_by_slot(options.scans, period)
+  check_out_early(options)
+  for _, sources in slots {
+    rainfall.add_slot(Mosaic(grid, sources.flat_map(source => load_rays(source))))
+  }
+
+  picture = if options.bare {
+    painter.paint_totals(rainfall, shades, zoom)
+  } else {
+    places = gauges.map(gauge => gauge.place)
+    sheet.draw_totals(rainfall, scale, shades, zoom, places, report.period_name(period))
+  }
+
+  var text = report.period_summary(rainfall)
+  if not gauges.is_empty() { text += "\n" + report.gauge_totals(gauges, rainfall) }
+  Results { picture, text }
+}
+
+fn run(options: Options) {
+  // A run that's refused saves nothing and prints nothing.
+  claim if fails Failure.bad_input(_) { io.save_with never called and io.write_stdout never called }
+
+  // A table is never printed beside an older picture.
+  claim before io.write_stdout(_) { io.save_with returned _ }
+  claim before io.save_with(_, _) { refuse_to_overwrite_input returned _ }
+
+  period = choose_period(options)
+  law = RainLaw(options.a, options.b) catch _ {
+    fail Failure.bad_input("-a and -b give rain rates that are too large to hold")
+  }
+
+  grid = load(options.grid, grid_file.parse)
+  zoom = if period is none {
+    choose_zoom(options.zoom, grid)
+  } else {
+    choose_totals_zoom(options.zoom, grid)
+  }
+
+  scale = load(options.scale, scale_file.parse)
+  shades = if options.blend { blend(scale) } else { copy scale }
+  gauges = if options.gauges is some(file) { load(file, gauge_file.parse) } else { [] }
+  setup = Setup { law, grid, zoom, scale, shades, gauges }
+
+  results = match period {
+    none => map_one_slot(options, setup)
+    some(asked) => add_up_period(options, setup, asked)
+  }
+
+  save_picture(results.picture, options.out.path())
+  io.write_stdout(results.text) catch e { fail Failure.write_failed(e.unquoted()) }
 }
 
 fn report_error(exit_code: u8, message: Str) -> u8 {

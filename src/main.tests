@@ -624,3 +624,192 @@ test "markers have the table's numbers, and the legend has its slot" with scenar
     expect picture.letter(256, 112, "000000") == "..##. .#... #.... ####. #...# #...# .###."
   })
 }
+
+// The tests from here on are of totals over a period.
+
+// A scan of the row of cells at `north`. The gates at even positions each cover just one cell.
+fn row_scan(slot: Str, gates: Str, north: Str = "0.5") -> Text {
+  sweep = "sweep elevation 0 beam 1 start 0.25 length 0.5 gates {gates.words().count()}"
+  "slot {slot}\nsite 0 {north}\n{sweep}\nray 90 {gates}\nend\n"
+}
+
+fn today(clock: Str) -> Text { "2027-01-07T{clock}:00Z" }
+
+fn period_until(clock: Str, step: Int) -> Text {
+  "--from {today("06:00")} --to {today(clock)} --every {step}"
+}
+
+fn write_grid(columns: Int, rows: Int) {
+  write_file("grid", "southwest 0 0\ncell 1\ncolumns {columns}\nrows {rows}\n")
+}
+
+// Three slots of four cells: one wet, one with a gap, one blocked and one dry.
+fn with_three_slots(scene: fn()) {
+  with_tool(() => {
+    write_file("scale", "no-data #2b2b2e\nfrom 0 #f6f3ea\nfrom 1 #6db8ee\nfrom 5 #f7dc3c\n")
+    write_file("gauges", "0.5 0.5 Weir\n1.5 0.5 Ford\n2.5 0.5 Farm\n4 0.5 Estuary\n")
+    write_file("0600", row_scan(today("06:00"), "40 M 23 M B M -30"))
+    write_file("0610", row_scan(today("06:10"), "40 M M M B M -30"))
+    write_file("0620", row_scan(today("06:20"), "40 M 23 M B M -30"))
+    scene()
+  })
+}
+
+fn run_three_slots(arguments: Str) -> CommandResult {
+  run_with("--gauges gauges {period_until("06:30", 10)} {arguments} 0600 0610 0620")
+}
+
+const three_slots_table = """
+  2027-01-07 06:00:00 UTC to 2027-01-07 06:30:00 UTC
+  Slots with no scan: 0 of 3
+  Cells with no data: 1 of 4
+  Cells with a gap: 1 of 4
+
+  #  gauge               mm  seen
+  1  Weir              5.77  100%
+  2  Ford     at least 0.33   66%
+  3  Farm           no data    0%
+  4  Estuary    off the map     -
+
+  """
+
+test "the totals tell complete, a gap, no data and off the map apart" with scenarios {
+  with_three_slots(() => {
+    expect run_three_slots("") == CommandResult { stdout: three_slots_table }
+
+    // The legend's heading is "mm", and then the period, whose last 3 is that of 06:30.
+    picture = read_picture(1, 200)
+    expect picture.letter(24, 212, "000000") == "..... ..... ##.#. #.#.# #.#.# #.#.# #.#.#"
+    expect picture.letter(36, 212, "000000") == "..... ..... ..... ..... ..... ..... ....."
+    expect picture.letter(680, 212, "000000") == ".###. #...# ....# ..##. ....# #...# .###."
+  })
+}
+
+test "each slot is merged first, whatever the scans' order, and with one repeated" with scenarios {
+  with_three_slots(() => {
+    write_grid(2, 1)
+    write_file("gauges", "0.5 0.5 Weir\n1.5 0.5 Ford\n")
+    write_file("a1", row_scan(today("06:00"), "40 M B"))
+    write_file("b1", row_scan(today("06:00"), "30 M -30"))
+    write_file("a2", row_scan(today("06:30"), "23 M -30"))
+    write_file("b2", row_scan(today("06:30"), "50 M M"))
+    options = "--gauges gauges {period_until("07:00", 30)} -a 300 -b 1.4 --blend"
+    expect run_with("{options} b2 a1 a2 b1 a1") == CommandResult {
+      stdout: """
+        2027-01-07 06:00:00 UTC to 2027-01-07 07:00:00 UTC
+        Slots with no scan: 0 of 2
+        Cells with no data: 0 of 2
+        Cells with a gap: 0 of 2
+
+        #  gauge     mm  seen
+        1  Weir   37.82  100%
+        2  Ford    0.00  100%
+
+        """,
+    }
+  })
+}
+
+test "a scan outside the period is skipped, and a radar that's down leaves a gap" with scenarios {
+  with_three_slots(() => {
+    write_grid(2, 1)
+    write_file("gauges", "0.5 0.5 Weir\n1.5 0.5 Ford\n")
+    write_file("early", row_scan(today("23:22"), "60 M 60"))
+    write_file("2345", row_scan("2027-01-08T00:45:00+01:00", "40 M -30"))
+    write_file("down", "slot 2027-01-08T00:00:00Z\nsite 0 0.5\nend\n")
+    write_file("late", row_scan("2027-01-08T00:30:00Z", "60 M 60"))
+    period = "--from {today("23:30")} --to 2027-01-08T00:30:00Z --every 15"
+    expect run_with("--gauges gauges {period} early 2345 down late") == CommandResult {
+      stdout: """
+        2027-01-07 23:30:00 UTC to 2027-01-08 00:30:00 UTC
+        Slots with no scan: 2 of 4
+        Cells with no data: 0 of 2
+        Cells with a gap: 2 of 2
+
+        #  gauge             mm  seen
+        1  Weir   at least 2.88   25%
+        2  Ford   at least 0.00   25%
+
+        """,
+    }
+  })
+}
+
+test "a period with no scan in it is all no data, and its counts have commas" with scenarios {
+  with_three_slots(() => {
+    write_grid(1000, 2)
+    period = "--from 9999-12-01T00:59:59.5+01:00 --to 9999-12-31T23:59:59.5Z --every 1"
+    expect run_with("{period} 0600") == CommandResult {
+      stdout: """
+        9999-11-30 23:59:59.500 UTC to 9999-12-31 23:59:59.500 UTC
+        Slots with no scan: 44,640 of 44,640
+        Cells with no data: 2,000 of 2,000
+        Cells with a gap: 0 of 2,000
+
+        """,
+    }
+
+    // The default zoom would be 1 without a period.
+    expect read_picture(2, 2).width == 2000
+  })
+}
+
+test "a scan between slots is refused, and so is a bad one outside the period" with scenarios {
+  with_three_slots(() => {
+    write_file("0615", row_scan(today("06:15"), "40 M 23 M B M -30"))
+    expect run_three_slots("0615")
+      == refused("0615 is for 2027-01-07 06:15:00 UTC, which is between two of the period's slots")
+
+    write_file("cut", row_scan(today("05:00"), "40").replace("end", ""))
+    expect run_three_slots("cut")
+      == refused("cut: there's no \"end\" line, so the scan may be incomplete")
+    expect read_file_bytes("map") is none
+  })
+}
+
+test "a period that's incomplete, uneven, empty or too long is refused" with scenarios {
+  (from, to) = ("--from {today("06:00")}", "--to {today("06:30")}")
+  with_three_slots(() => {
+    for part in [from, to, "--every 10", "{from} {to}", "{from} --every 10", "{to} --every 10"] {
+      expect run_with("{part} 0600")
+        == refused("a period needs all three of --from, --to and --every")
+    }
+
+    for step in ["0", "61", "2.5", "10m"] {
+      expect run_with("{from} {to} --every {step} 0600").exit_code == 2
+    }
+
+    expect run_with("{period_until("06:25", 10)} 0600 0610 0620")
+      == refused("the period has to be a whole number of --every steps")
+    expect run_with("{period_until("06:00", 10)} 0600") == refused("--to has to be after --from")
+    expect run_with("{from} --to 2027-02-07T06:01:00Z --every 1 0600")
+      == refused("a period can be at most 31 days")
+    expect run_with("{from} --to 06:30 --every 10 0600")
+      == refused("--to needs a time such as 2027-01-07T06:00:00Z, but found \"06:30\"")
+    expect read_file_bytes("map") is none
+  })
+}
+
+test "totals need 2 pixels a cell, and a law whose sums fit" with scenarios {
+  with_three_slots(() => {
+    expect run_three_slots("--zoom 1") == refused("with a period, --zoom has to be at least 2")
+    expect run_three_slots("--zoom 2501") == refused("--zoom can be at most 2500 for this grid")
+    expect run_with("-b 0.46 0600").exit_code == 0
+    expect run_three_slots("-b 0.46") == refused("-a and -b give totals that are too large to hold")
+
+    write_grid(1, 5001)
+    expect run_three_slots("--bare")
+      == refused("with a period, a grid can be at most 5000 cells each way")
+    write_grid(1, 5000)
+    expect run_three_slots("--bare").exit_code == 0
+  })
+}
+
+test "a picture of totals never replaces an input, or a scan that isn't one" with scenarios {
+  with_three_slots(() => {
+    command = "{required} {period_until("06:10", 10)} 0600 0610"
+    expect run_command("{command} -o 0610")
+      == refused("--out would overwrite 0610, which is an input")
+    expect run_command("{command} -o 0620") == refused_to_overwrite("0620")
+  })
+}

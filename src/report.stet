@@ -4,7 +4,10 @@ import unicode
 import input/gauge_file { Gauge }
 import mosaic/composite { Mosaic }
 import mosaic/echo { Cell }
+import mosaic/period { Period }
 import mosaic/rain { RainLaw }
+import mosaic/rainfall { Rainfall }
+import mosaic/total { Total }
 
 // A time slot, as in "2027-01-07 06:00:00 UTC".
 pub fn slot_name(slot: Moment) -> Text { "{time.date(slot)} {time.time_of_day(slot)} UTC" }
@@ -52,5 +55,63 @@ fn rate_text(cell: Cell?, law: RainLaw) -> Text {
     none => "off the map"
     some(:no_data) => "no data"
     some(:seen(dbz)) => law.rate(dbz).text()
+  }
+}
+
+pub fn period_name(period: Period) -> Text { "{slot_name(period.from)} to {slot_name(period.to)}" }
+
+pub fn period_summary(rainfall: Rainfall) -> Text {
+  slots = rainfall.period.slot_count
+  cells = (rainfall.grid.columns * rainfall.grid.rows).with_commas()
+  """
+    {period_name(rainfall.period)}
+    Slots with no scan: {(slots - rainfall.slots_added).with_commas()} of {slots.with_commas()}
+    Cells with no data: {rainfall.count_no_data().with_commas()} of {cells}
+    Cells with a gap: {rainfall.count_gaps().with_commas()} of {cells}
+
+    """
+}
+
+pub fn gauge_totals(gauges: [Gauge], rainfall: Rainfall) -> Text {
+  unicode.format_table(gauge_total_rows(gauges, rainfall), [:right, :left, :right, :right])
+}
+
+fn gauge_total_rows(gauges: [Gauge], rainfall: Rainfall) -> List<List<Text>> {
+  claim result.size == gauges.size + 1
+  claim every index, gauge in gauges {
+    total = rainfall.total_at(gauge.place)
+    result[index + 1] == ["{index + 1}", gauge.name, depth_text(total), seen_text(total)]
+  }
+
+  var rows: List<List<Text>> = [["#", "gauge", "mm", "seen"]]
+  for index, gauge in gauges {
+    total = rainfall.total_at(gauge.place)
+    rows.push(["{index + 1}", gauge.name, depth_text(total), seen_text(total)])
+  }
+
+  rows
+}
+
+fn depth_text(total: Total?) -> Text {
+  // Only a complete total gets a plain number.
+  claim if total is none { result == "off the map" }
+  claim if total is some(:no_data) { result == "no data" }
+  claim if total is some(:at_least(depth, _)) { result == "at least " + depth.text() }
+  claim if total is some(:complete(depth)) { result == depth.text() }
+
+  match total {
+    none => "off the map"
+    some(:no_data) => "no data"
+    some(:at_least(depth, _)) => "at least " + depth.text()
+    some(:complete(depth)) => depth.text()
+  }
+}
+
+fn seen_text(total: Total?) -> Text {
+  match total {
+    none => "-"
+    some(:no_data) => "0%"
+    some(:at_least(_, percent)) => "{percent}%"
+    some(:complete(_)) => "100%"
   }
 }
