@@ -3,6 +3,7 @@ import cli
 import io
 import system
 import time
+import input/catchment_file
 import input/gauge_file { Gauge }
 import input/grid_file
 import input/lines { BadInput }
@@ -25,19 +26,20 @@ claim never uses files except [files.read, save_picture]
 
 // Merges one time slot's radar scans into a map of rain rates, or adds up the rain over a period.
 data Options {
-  scans: ScanFiles,      // the scan files, one or more
-  grid: cli.File,        // the map grid
-  scale: cli.File,       // the color scale
-  out: cli.File,         // where to save the picture, as a PPM
-  gauges: cli.File?,     // the gauges to print rain rates or totals for
-  from: Text?,           // the first slot of a period to add up, such as 2027-01-07T06:00:00Z
-  to: Text?,             // the end of that period, which isn't a slot
-  step: Minutes?,        // the minutes from one of its slots to the next
-  blend: Bool,           // shade each band toward the next one's color
-  bare: Bool,            // draw only the cells, with no legend or gauges
-  zoom: Zoom?,           // how many pixels wide a cell is (by default, as many as fit in 800)
-  a: Coefficient = 200,  // the multiplier in Z = a R^b
-  b: Coefficient = 1.6,  // the exponent in Z = a R^b
+  scans: ScanFiles,       // the scan files, one or more
+  grid: cli.File,         // the map grid
+  scale: cli.File,        // the color scale
+  out: cli.File,          // where to save the picture, as a PPM
+  gauges: cli.File?,      // the gauges to print rain rates or totals for
+  from: Text?,            // the first slot of a period to add up, such as 2027-01-07T06:00:00Z
+  to: Text?,              // the end of that period, which isn't a slot
+  step: Minutes?,         // the minutes from one of its slots to the next
+  catchments: cli.File?,  // the catchments to print that period's totals for
+  blend: Bool,            // shade each band toward the next one's color
+  bare: Bool,             // draw only the cells, with no legend or gauges
+  zoom: Zoom?,            // how many pixels wide a cell is (by default, as many as fit in 800)
+  a: Coefficient = 200,   // the multiplier in Z = a R^b
+  b: Coefficient = 1.6,   // the exponent in Z = a R^b
 }
 
 type ScanFiles = List<cli.File> where it.size > 0
@@ -134,7 +136,8 @@ fn load_rays(source: Source) -> List<Ray> {
 
 fn choose_period(options: Options) -> Period? {
   match (options.from, options.to, options.step) {
-    (none, none, none) => none
+    (none, none, none) if options.catchments is none => none
+    (none, none, none) => fail Failure.bad_input("--catchments needs --from, --to and --every")
     (some(from), some(to), some(step)) => Period(
       parse_time("--from", from),
       parse_time("--to", to),
@@ -184,6 +187,7 @@ fn refuse_to_overwrite_input(options: Options) {
   var inputs: List<cli.File> = [options.grid, options.scale]
   inputs.extend(options.scans)
   if options.gauges is some(file) { inputs.push(file) }
+  if options.catchments is some(file) { inputs.push(file) }
   for input in inputs {
     is_same = io.is_same_file(options.out.path(), input.path()) catch e {
       fail Failure.write_failed(e.unquoted())
@@ -266,6 +270,12 @@ fn add_up_period(options: Options, setup: Setup, period: Period) -> Results {
     fail Failure.bad_input("-a and -b give totals that are too large to hold")
   }
 
+  catchments = if options.catchments is some(file) {
+    load(file, text => catchment_file.parse(text, grid))
+  } else {
+    []
+  }
+
   slots = group_by_slot(options.scans, period)
   check_out_early(options)
   for _, sources in slots {
@@ -281,6 +291,7 @@ fn add_up_period(options: Options, setup: Setup, period: Period) -> Results {
 
   var text = report.period_summary(rainfall)
   if not gauges.is_empty() { text += "\n" + report.gauge_totals(gauges, rainfall) }
+  if not catchments.is_empty() { text += "\n" + report.catchment_totals(catchments, rainfall) }
   Results { picture, text }
 }
 

@@ -813,3 +813,100 @@ test "a picture of totals never replaces an input, or a scan that isn't one" wit
     expect run_command("{command} -o 0620") == refused_to_overwrite("0620")
   })
 }
+
+// Each corner is a line of the file.
+fn catchment_text(name: Str, corners: Str) -> Text {
+  "catchment {name}\n" + corners.split(',').map(corner => "corner {corner}\n").join("")
+}
+
+const upper_otter: Text = catchment_text("Upper Otter", "0 0, 2 0, 2 1, 0 1")
+
+test "the catchments' table follows the gauges', and they aren't drawn" with scenarios {
+  with_three_slots(() => {
+    write_file("catchments", "# None yet.\n")
+    expect run_three_slots("--catchments catchments").stdout == three_slots_table
+    without = read_file_bytes("map")
+
+    write_file("catchments", upper_otter)
+    table = "catchment               mm  seen\nUpper Otter  at least 3.05   83%\n"
+    expect run_three_slots("--catchments catchments")
+      == CommandResult { stdout: "{three_slots_table}\n{table}" }
+    expect read_file_bytes("map") == without
+  })
+}
+
+test "a catchment's total is the mean of unrounded totals" with scenarios {
+  with_three_slots(() => {
+    write_grid(2, 1)
+    write_file("gauges", "0.5 0.5 Weir\n1.5 0.5 Ford\n")
+    write_file("catchments", catchment_text("Both", "0 0, 2 0, 2 1, 0 1"))
+    write_file("0", row_scan(today("06:00"), "23 M 3.5"))
+    write_file("1", row_scan(today("06:05"), "23 M -30"))
+    write_file("2", row_scan(today("06:10"), "23 M -30"))
+    options = "--gauges gauges --catchments catchments {period_until("06:15", 5)} --bare --zoom 2"
+    expect run_with("{options} 0 1 2") == CommandResult {
+      stdout: """
+        2027-01-07 06:00:00 UTC to 2027-01-07 06:15:00 UTC
+        Slots with no scan: 0 of 3
+        Cells with no data: 0 of 2
+        Cells with a gap: 0 of 2
+
+        #  gauge    mm  seen
+        1  Weir   0.25  100%
+        2  Ford   0.01  100%
+
+        catchment    mm  seen
+        Both       0.13  100%
+
+        """,
+    }
+  })
+}
+
+test "catchments may overlap and have any shape, and need no gauges" with scenarios {
+  with_three_slots(() => {
+    write_grid(3, 2)
+    write_file(
+      "catchments",
+      [
+        catchment_text("Wedge", "0 0, 2 0, 0 2"),
+        catchment_text("Whole basin", "0 0, 0 2, 3 2, 3 0"),
+        catchment_text("Behind the ridge", "2 1, 3 1, 2.5 2"),
+        catchment_text("Horseshoe", "0 0, 3 0, 3 1, 2 1, 2 0.2, 1 0.2, 1 2, 0 2"),
+      ].join(""),
+    )
+    write_file("south", row_scan(today("06:00"), "40 M 30 M 50"))
+    write_file("north", row_scan(today("06:00"), "23 M -30 M B", north: "1.5"))
+    expect run_with("--catchments catchments {period_until("07:00", 60)} south north")
+      == CommandResult {
+        stdout: """
+          2027-01-07 06:00:00 UTC to 2027-01-07 07:00:00 UTC
+          Slots with no scan: 0 of 1
+          Cells with no data: 1 of 6
+          Cells with a gap: 0 of 6
+
+          catchment                     mm  seen
+          Wedge                       5.09  100%
+          Whole basin       at least 10.65   83%
+          Behind the ridge         no data    0%
+          Horseshoe                  20.38  100%
+
+          """,
+      }
+  })
+}
+
+test "catchments need a period, have to be on the grid, and are never saved over" with scenarios {
+  with_three_slots(() => {
+    write_file("catchments", upper_otter + catchment_text("Lower Otter", "2 0, 4.001 0, 4 1"))
+    expect run_three_slots("--catchments catchments")
+      == refused("catchments:6: Lower Otter has a corner beyond the grid's edges")
+    expect run_with("--catchments catchments 0600")
+      == refused("--catchments needs --from, --to and --every")
+    expect read_file_bytes("map") is none
+
+    write_file("map", "")
+    expect run_three_slots("--catchments map")
+      == refused("--out would overwrite map, which is an input")
+  })
+}

@@ -1,7 +1,9 @@
-// The text that the command prints: how much of the map was seen, and the rain at each gauge.
+// The text that the command prints: how much of the map was seen, and the rain at each gauge
+// and over each catchment.
 import time
 import unicode
 import input/gauge_file { Gauge }
+import mosaic/catchment { Catchment }
 import mosaic/composite { Mosaic }
 import mosaic/echo { Cell }
 import mosaic/period { Period }
@@ -87,6 +89,20 @@ fn gauge_total_rows(gauges: [Gauge], rainfall: Rainfall) -> List<List<Text>> {
   for index, gauge in gauges {
     total = rainfall.total_at(gauge.place)
     rows.push(["{index + 1}", gauge.name, depth_text(total), seen_text(total)])
+  }
+
+  rows
+}
+
+pub fn catchment_totals(catchments: [Catchment], rainfall: Rainfall) -> Text {
+  unicode.format_table(catchment_rows(catchments, rainfall), [:left, :right, :right])
+}
+
+fn catchment_rows(catchments: [Catchment], rainfall: Rainfall) -> List<List<Text>> {
+  var rows: List<List<Text>> = [["catchment", "mm", "seen"]]
+  for catchment in catchments {
+    total = rainfall.total_over(catchment)
+    rows.push([catchment.name, depth_text(total), seen_text(total)])
   }
 
   rows

@@ -1,6 +1,7 @@
 // Adds up the rain in each cell of a grid, a slot at a time, so that no slot has to be kept.
 pub module
 
+import ./catchment { Catchment }
 import ./composite { Mosaic }
 import ./echo { Cell }
 import ./grid { Grid, Place, Position }
@@ -81,6 +82,22 @@ pub fn Rainfall.total_at(self, place: Place) -> Total? {
   claim if @grid.locate(place) is some(position) { result == @total_in(position) }
 
   @total_in(try @grid.locate(place))
+}
+
+// The mean of the cells' unrounded totals. It's complete only if every one of them is.
+pub fn Rainfall.total_over(self, catchment: Catchment) -> Total {
+  require catchment.grid == @grid
+
+  var hundredths: i128 = 0, seen = 0, cells = 0
+  for row, tallies in @rows {
+    for column in catchment.columns_in(row) {
+      hundredths += tallies[column].rates.units
+      seen += tallies[column].seen
+      cells += 1
+    }
+  }
+
+  Total.mean(hundredths, seen, cells, @period)
 }
 
 pub fn Rainfall.count_no_data(self) -> Int {

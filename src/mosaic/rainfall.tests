@@ -1,4 +1,5 @@
 import ./echo { Gate }
+import ./grid { Coordinate }
 import ./period { Minutes }
 import ./ray { Ray, Sweep }
 import ./total { Depth }
@@ -54,11 +55,26 @@ test "one slot in the longest period is a lower bound, and so are all but one" {
     == :at_least(743.98, 99)
 }
 
+fn Rainfall.total_between(self, west: Coordinate, east: Coordinate) -> Total {
+  corners = [(west, 0), (east, 0), (east, 1), (west, 1)]
+  @total_over(
+    Catchment("Otter", corners.map(((x, y)) => Place { east: x, north: Coordinate(y) }), strip)
+  )
+}
+
+test "a catchment with a cell that was never seen is a lower bound, though no cell has a gap" {
+  rainfall = add_up(period_of(1, 60), RainLaw(200, 1.6), [[:valid(40), :valid(23), :blocked]])
+  expect rainfall.total_between(0, 2) == :complete(6.27)
+  expect rainfall.total_between(0, 3) == :at_least(4.18, 66)
+  expect rainfall.total_between(2, 4) == :no_data
+}
+
 test "a law is refused just if the strongest echo in every slot wouldn't fit" {
   // By this law, 100 dBZ is 10^16 mm/h.
   law = RainLaw(100, 0.5)
-  strongest: List<Gate> = [:valid(100)]
-  expect add_up(period_of(9, 60), law, List.filled(9, strongest)).totals()[0]
-    == :complete(Depth.units(law.rate(100).units * 9))
+  strongest = List.filled(4, Gate.valid(100))
+  rainfall = add_up(period_of(9, 60), law, List.filled(9, strongest))
+  most = Total.complete(Depth.units(law.rate(100).units * 9))
+  expect rainfall.totals()[0] == most and rainfall.total_between(0, 4) == most
   expect Rainfall(strip, period_of(10, 60), law) fails TooSteep {}
 }
