@@ -34,7 +34,8 @@
 - A line of any file may end with LF, CR LF or CR.
 - A scan with no `end` line is refused, since it may have been cut short. One with no sweeps, from a
   radar that's down, is accepted.
-- The grid, the scale and the gauges need no `end` line, so one that's cut short may be accepted.
+- The grid, the scale, the gauges and the catchments need no `end` line, so one that's cut short may be
+  accepted.
 - A number such as -99 or -999 is refused as a gate, and isn't read as missing or as dry.
 - Without a period, scans from different slots are refused.
 - A slot, `--from` or `--to` that's outside the years 0 to 9999 in UTC is refused.

@@ -3,6 +3,7 @@
 Merges one time slot's overlapping radar scans into a map of rain rates. It saves the map as a PPM
 picture, and prints the rate at each of your gauges. Where sweeps overlap, the strongest return wins.
 What no radar saw is striped in the picture and "no data" in the table, and never looks like dry air.
+It can also add up the rain over a period, at the gauges and over catchments.
 
 ## Running it
 Build it with `stet build`, and try it on the invented basin in sample/:
@@ -36,6 +37,47 @@ leads to. Any other file is left as it was.
 
 It exits with 2 for a bad option or input file, or an `--out` that holds something else. It exits with
 3 if the output can't be written, or if `--out` is a folder, a pipe or a file that can't be read.
+
+## Totals over a period
+`--from`, `--to` and `--every` ask for totals in mm. In the sample's second slot, one radar is down:
+
+    tmp/main --grid sample/basin.grid --scale sample/rain.scale \
+      --gauges sample/river.gauges --catchments sample/river.catchments \
+      --from 2027-01-07T06:00:00Z --to 2027-01-07T06:30:00Z --every 15 \
+      -o tmp/totals.ppm sample/*.scan sample/0615/*.scan
+
+It prints this:
+
+    2027-01-07 06:00:00 UTC to 2027-01-07 06:30:00 UTC
+    Slots with no scan: 0 of 2
+    Cells with no data: 6,248 of 43,200
+    Cells with a gap: 10,967 of 43,200
+
+    #  gauge                      mm  seen
+    1  Mill Weir               45.04  100%
+    2  Otter Bridge             1.24  100%
+    3  Tanners Ford    at least 3.85   50%
+    4  High Reservoir           0.09  100%
+    5  Ridge Farm            no data    0%
+    6  Estuary           off the map     -
+
+    catchment                 mm  seen
+    Upper Otter             0.42  100%
+    Tanners Brook  at least 0.22   56%
+
+- **The period** is a whole number of steps of 1 to 60 minutes, and at most 31 days. Its times are
+  written as in a scan. Each slot stands for the step that it begins, so `--to` isn't one.
+- **Scans** may come in any order. One outside the period is skipped, though it has to be a good file.
+  One that's between two slots is refused.
+- **A cell's total** is the sum of its rates, times the step in hours. Only the finished figure is
+  rounded, to 0.01 with halves up.
+- **A gap** is a slot that didn't see the cell, or had no scan. The total is then a lower bound, marked
+  `at least`. A cell that no slot saw has no data.
+- **A catchment's total** is the mean of all its cells' unrounded totals. It's a lower bound if any of
+  them missed any slot, and no data if none was ever seen. `--catchments` needs a period.
+- **`seen`** is the share of slots that were seen, over all the row's cells, rounded down.
+- **The picture** reads the scale's bounds as mm, and dots each cell that has a gap with no data's
+  color. So a cell is at least 2 pixels wide, and the grid at most 5,000 cells each way.
 
 ## The files
 All are text. Blank lines, and lines that start with `#`, are skipped. A place is km east and km north
@@ -75,13 +117,24 @@ One band has to start at 0. A scale is refused if a band could be mistaken for n
 
     57.2 40.6 Mill Weir
 
+**The catchments** each have a name, and then three or more corners in order, none beyond the grid's
+edges. A catchment holds each cell whose middle is on its outline, or inside it by the even-odd rule,
+and has to hold at least one. Catchments may overlap, and aren't drawn.
+
+    catchment Tanners Brook
+    corner 68 36
+    corner 100 38
+    corner 106 58
+    corner 80 64
+
 ## Limits
 - A gate covers each cell that it overlaps, and a gauge reads its cell, so a gauge under a blocked gate
   takes the value of the valid gates that reach its cell, even if they're dry.
 - The check on a scale assumes ordinary color vision, so a color-blind reader may still take a band for
   no data.
 - Markers may hide the cells around a gauge, and `--bare` shows those cells.
-- The grid, the scale and the gauges need no `end` line, so one that's cut short may be accepted.
+- The grid, the scale, the gauges and the catchments need no `end` line, so one that's cut short may be
+  accepted.
 
 ## What's proved, and what's only tested
 The proofs hold for every input, in a run that doesn't panic or run out of memory.

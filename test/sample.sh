@@ -29,3 +29,47 @@ cmp basin.ppm again.ppm
 # Without the only radar that sees it, a gauge in the rain has no data, and isn't dry.
 run -o partial.ppm "$sample/alder-hill.scan" "$sample/cold-tor.scan" > table
 grep -q 'Tanners Ford .* no data$' table
+
+totals() {
+  run --catchments "$sample/river.catchments" \
+    --from 2027-01-07T06:00:00Z --to 2027-01-07T06:30:00Z --every 15 "$@"
+}
+
+totals -o totals.ppm "$sample"/*.scan "$sample"/0615/*.scan > table
+diff - table <<'END'
+2027-01-07 06:00:00 UTC to 2027-01-07 06:30:00 UTC
+Slots with no scan: 0 of 2
+Cells with no data: 6,248 of 43,200
+Cells with a gap: 10,967 of 43,200
+
+#  gauge                      mm  seen
+1  Mill Weir               45.04  100%
+2  Otter Bridge             1.24  100%
+3  Tanners Ford    at least 3.85   50%
+4  High Reservoir           0.09  100%
+5  Ridge Farm            no data    0%
+6  Estuary           off the map     -
+
+catchment                 mm  seen
+Upper Otter             0.42  100%
+Tanners Brook  at least 0.22   56%
+END
+
+# A scan may come through a pipe, though it can't be read twice as the others are.
+cat "$sample/brack-point.scan" | totals -o piped.ppm "$sample"/0615/*.scan /dev/stdin \
+  "$sample/alder-hill.scan" "$sample/cold-tor.scan" | diff table -
+cmp totals.ppm piped.ppm
+
+# A file that's given another slot's scan between its two readings is refused. The run waits at the
+# pipe once it has read that file, so the change comes just then.
+cat "$sample/cold-tor.scan" > latest.scan
+mkfifo pipe
+timeout 60 sh -c 'exec > pipe; cat "$1/0615/cold-tor.scan" > latest.scan; cat "$1/alder-hill.scan"' \
+  sh "$sample" &
+status=0
+totals -o changed.ppm latest.scan pipe > table 2> error || status=$?
+wait
+[ "$status" -eq 2 ]
+[ ! -s table ]
+[ ! -e changed.ppm ]
+grep -qx "radar-mosaic: latest.scan changed its slot during the run" error
