@@ -1,0 +1,50 @@
+#!/bin/sh
+# Runs the built program, $PROGRAM, on the largest grid and the longest period that totals allow.
+set -eu
+scale=$(dirname "$0")/../sample/rain.scale
+
+totals() {
+  "$PROGRAM" --scale "$scale" --gauges gauges --catchments catchments -o map.ppm "$@" > table
+}
+
+expect_line() {
+  grep -q -- "$1" table || { echo "expected '$1', but got: $(cat table)"; exit 1; }
+}
+
+printf '299 299 Far\n' > gauges
+
+# The largest grid, with one slot of three missing. One catchment is the whole grid, and
+# the other is a comb of 10,000 corners, whose every edge crosses every row.
+for hour in 06 07; do
+  awk -v hour=$hour 'BEGIN {
+    for (i = 0; i < 1000; i++) gates = gates " 30"
+    print "slot 2027-01-07T" hour ":00:00Z\nsite 150 150"
+    print "sweep elevation 0 beam 1 start 0 length 0.25 gates 1000"
+    for (ray = 0; ray < 360; ray++) print "ray " ray gates
+    print "end"
+  }' > $hour.scan
+done
+printf 'southwest 0 0\ncell 0.06\ncolumns 5000\nrows 5000\n' > grid
+printf 'catchment All\ncorner 0 0\ncorner 300 0\ncorner 300 300\ncorner 0 300\n' > catchments
+awk 'BEGIN {
+  print "catchment Comb"
+  for (i = 0; i < 10000; i++) printf "corner %.2f %d\n", i * 0.03, i % 2 * 300
+}' >> catchments
+totals --grid grid --from 2027-01-07T06:00:00Z --to 2027-01-07T09:00:00Z --every 60 ./*.scan
+expect_line 'a gap: 25,000,000 of 25,000,000$'
+for name in Far All Comb; do expect_line "$name .* at least 5.46  *66%$"; done
+
+# The longest period, with a scan for every minute.
+mkdir month
+awk 'BEGIN {
+  for (i = 0; i < 44640; i++) {
+    file = "month/" i
+    printf "slot 2027-01-%02dT%02d:%02d:00Z\n", i / 1440 + 1, i / 60 % 24, i % 60 > file
+    print "site 0 0\nsweep elevation 0 beam 90 start 0 length 500 gates 1\nray 45 30\nend" > file
+    close(file)
+  }
+}'
+printf 'southwest 0 0\ncell 30\ncolumns 10\nrows 10\n' > grid
+totals --grid grid --from 2027-01-01T00:00:00Z --to 2027-02-01T00:00:00Z --every 1 month/*
+expect_line 'no scan: 0 of 44,640$'
+for name in Far All; do expect_line "$name  *2031.12  100%$"; done
