@@ -99,6 +99,13 @@ pub fn catchment_totals(catchments: [Catchment], rainfall: Rainfall) -> Text {
 }
 
 fn catchment_rows(catchments: [Catchment], rainfall: Rainfall) -> List<List<Text>> {
+  claim result.size == catchments.size + 1
+  claim every index, catchment in catchments {
+    if rainfall.total_over(catchment) returns total {
+      result[index + 1] == [catchment.name, depth_text(total), seen_text(total)]
+    }
+  }
+
   var rows: List<List<Text>> = [["catchment", "mm", "seen"]]
   for catchment in catchments {
     total = rainfall.total_over(catchment)

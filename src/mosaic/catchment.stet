@@ -53,6 +53,9 @@ pub fn Catchment.new(name: Str, corners: [Place], grid: Grid) -> Catchment fails
 
 // The cells of a row whose middles are on the outline, or inside it by the even-odd rule.
 pub fn Catchment.columns_in(self, row: Size) -> List<Size> {
+  // No cell counts twice.
+  claim is_rising(result)
+
   half_cell = @grid.cell_size.units
   y = (2 * row + 1) * half_cell
   var runs = List<Run>(), crossings = List<Int>()
@@ -69,15 +72,26 @@ pub fn Catchment.columns_in(self, row: Size) -> List<Size> {
   crossings.sort()
   for pair in crossings.chunks(2) { runs.push(Run { first: pair[0], end: pair[1] }) }
 
-  // Runs may overlap, and no cell may count twice.
+  // Runs may overlap.
   runs.sort_by(run => run.first)
   var columns = List<Size>(), done = 0
   for run in runs {
-    for column in max(run.first, done)..run.end { columns.push(column) }
+    invariant is_rising(columns) and every earlier in columns { earlier < done }
+
+    for column in max(run.first, done)..run.end {
+      invariant is_rising(columns) and every earlier in columns { earlier < column }
+
+      columns.push(column)
+    }
+
     done = max(done, run.end)
   }
 
   columns
+}
+
+spec fn is_rising(columns: [Size]) -> Bool {
+  every at in 1..columns.size { columns[at - 1] < columns[at] }
 }
 
 // The columns whose middles at `y` are on the edge. If there are none, the run is empty, and starts

@@ -84,20 +84,69 @@ pub fn Rainfall.total_at(self, place: Place) -> Total? {
   @total_in(try @grid.locate(place))
 }
 
-// The mean of the cells' unrounded totals. It's complete only if every one of them is.
+// The tallies of a catchment's cells in the rows below `end`.
+spec fn Rainfall.held(self, catchment: Catchment, end: Size) -> [Tally] {
+  require end <= @rows.size
+
+  if end == 0 { return [] }
+  @held(catchment, end - 1) + picked(@rows[end - 1], catchment.columns_in(end - 1))
+}
+
+spec fn picked(tallies: [Tally], columns: [Size]) -> [Tally] {
+  columns.filter(column => column < tallies.size).map(column => tallies[column])
+}
+
+// The mean of the cells' unrounded totals.
 pub fn Rainfall.total_over(self, catchment: Catchment) -> Total {
   require catchment.grid == @grid
 
+  spec all = @held(catchment, @rows.size)
+  claim result.is_mean(
+    all.sum(tally => tally.rates.units),
+    all.sum(tally => tally.seen),
+    all.size,
+    @period,
+  )
+
+  // It's complete just if every cell is, and no data just if every cell is.
+  claim (result is :complete(_)) == every tally in all { tally.seen == @period.slot_count }
+  claim (result is :no_data) == every tally in all { tally.seen == 0 }
+
   var hundredths: i128 = 0, seen = 0, cells = 0
+  spec var done: [Tally] = []
   for row, tallies in @rows {
-    for column in catchment.columns_in(row) {
+    invariant done == @held(catchment, row)
+    invariant are_sums_of(done, hundredths, seen, cells, @period)
+
+    columns = catchment.columns_in(row)
+    for at, column in columns {
+      invariant done == @held(catchment, row) + picked(tallies, columns[..at])
+      invariant are_sums_of(done, hundredths, seen, cells, @period)
+
       hundredths += tallies[column].rates.units
       seen += tallies[column].seen
       cells += 1
+      spec done = done + [tallies[column]]
     }
   }
 
   Total.mean(hundredths, seen, cells, @period)
+}
+
+spec fn are_sums_of(
+  tallies: [Tally],
+  hundredths: Int,
+  seen: Int,
+  cells: Int,
+  period: Period,
+) -> Bool {
+  hundredths == tallies.sum(tally => tally.rates.units)
+    and seen == tallies.sum(tally => tally.seen)
+    and cells == tallies.size
+    and 0 <= seen <= cells * period.slot_count
+    and (seen == 0) == (every tally in tallies { tally.seen == 0 })
+    and (seen == cells * period.slot_count)
+      == (every tally in tallies { tally.seen == period.slot_count })
 }
 
 pub fn Rainfall.count_no_data(self) -> Int {
