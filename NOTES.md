@@ -1,6 +1,8 @@
 # Notes
 
 ## Open questions
+- **Should the catchments' file end with an `end` line, as a scan does?** The ticket gives it none. So
+  a file that's cut short after a third corner is accepted, and that catchment has the wrong outline.
 - **Does anything else write to `--out` while the picture is being saved?** Rule 8 assumes not. The
   last check comes just before the save, so a file that another program puts there during the save
   itself is replaced. That's a moment for a usual picture, and a few seconds for the largest.
@@ -8,9 +10,10 @@
 ## Rules that must always hold
 1. A missing or blocked gate never changes a cell, and is never taken for zero rain.
 2. A cell shows the strongest of the valid gates that cover it, whichever radar they came from.
-3. A cell that no valid gate covers is reported and drawn as no data, and no other cell is.
+3. A cell that no valid gate covers is reported and drawn as no data, and no other cell is. With a
+   period, that's a cell that none covers in any slot.
 4. No data looks clearly different from dry air, and from any rain, however the scale is edited.
-5. A rain rate gets the color of the band with the largest lower bound that isn't above it.
+5. A rain rate, or a total, gets the color of the band with the largest lower bound that isn't above it.
 6. A stronger echo never gives a lower rain rate.
 7. The picture and the table agree at every gauge, for totals as for rates.
 8. A run never changes a file that holds anything but a PPM picture.

@@ -149,17 +149,25 @@ The proofs hold for every input, in a run that doesn't panic or run out of memor
 | Each pixel of the bare map has its own cell's color, with north at the top. Every cell that was seen differs from both shades of no data by at least 64 of 255 in red, green or blue, with `--blend` too. | That the difference is also clear to the eye is only tested, against a model of ordinary color vision. So is writing the pixels as a PPM. |
 | In the usual picture, the middle of each gauge's cell has the color for what the table says, however the markers overlap. The legend covers none of the map. | How the markers and the legend look, that markers stay near their gauges, and that each number is whole and beside its own ring, are only tested. |
 | Each gauge has a row in the table, with the values of the cell that it's in. A cell with no data gets "no data", and never a number. The count of such cells is exact. | Laying out the table and the summary is only tested. |
+| A period is accepted just if it's a whole number of steps and at most 31 days. A time is one of its slots just if it's at the start of one of those steps, and is outside it just if it's before `--from`, or at `--to` or later. | Reading the options is only tested, and so is that each slot's scans are merged together and added once. |
+| Adding a slot adds its rate to each cell that it saw, and changes no other. A cell's total is that sum times the step, rounded once with halves up. It's no data just if no slot saw it, complete just if all did, and otherwise a lower bound. | The counts of slots and cells above the tables are only tested. |
+| A stronger echo in a slot, or one where there was none, never lowers a cell's total, and two slots add up the same in either order. | That's proved a step at a time. That another scan never lowers a whole run's totals, and that order and repeats don't change them, is only tested. |
+| A catchment's total is the mean over the cells that were found in it, each counted once. It's complete just if all of them are, and no data just if all of them are. | Finding its cells is only tested, against a plain model, and so is reading its file. |
+| Each gauge and each catchment has a row with its own total. A lower bound always says `at least`, and only a complete total is a plain number. | Laying out the tables, and printing `seen`, are only tested. |
+| In the bare map of totals, a complete cell is all its band's color. A cell with a gap has that color at its middle, and a dot of no data's touching it. In the usual picture, those pixels of each gauge's cell are the same, however the markers overlap. | That the legend explains the dots is only tested. |
 | A run that's refused saves no picture and prints no table. The table is only printed once the picture is saved. | That an input is never overwritten, and that a crash or a failing disk leaves the old picture or the new one, are only tested. |
 | Saving the picture is the only way that a run changes a file. If a plain file is found there just before the save, it's only saved over if it's empty or begins with `P6` and white space. | A file that another program puts there during the save itself is still replaced. That a new file, an empty one or a picture is accepted is only tested, as are links, folders, pipes and the exit codes. |
 
-That the command hands the same mosaic, law and gauges to the picture and the table is only tested too.
-So is that the stripes of no data show on their ground, though that test tries every color.
+That the command hands the same mosaic or totals, law and gauges to the picture and the table is only
+tested too. So is that the stripes of no data show on their ground, though that test tries every
+color.
 
 The tests compare the geometry with two models that share no code with it. One samples points in each
 gate, on one small grid. The other clips each cell to each beam, and is tried on made-up scenes with
 cells of 1 m to 100 km, far-off corners, and up to three radars of three sweeps each. The whole
 command runs on those scenes too, and its table, bare picture and usual picture are compared with that
-model and with each other.
+model and with each other. Totals are tried on made-up periods of up to four slots, and compared with
+the sums of what the command prints for each slot alone.
 
 Some indexes and sums aren't proved to be in range, and are checked at run time, as is that the font
 can draw the legend's title. If such a check failed, the run would stop with exit code 101.
@@ -167,6 +175,11 @@ can draw the legend's title. If such a check failed, the run would stop with exi
 Three scans with 11 million gates in all take about 4 seconds on a grid of a million cells. One sweep
 on the largest grid takes about 8 seconds and 1.5 GB, and those three scans take about 100 seconds
 there.
+
+A period holds one slot's scans in memory at a time, except for any that come through pipes. A day of
+288 scans, with 360,000 gates each, takes about 7 seconds and 7 MB on a grid of 90,000 cells, where one
+of them takes 7 MB too. The largest grid for totals takes about 4 seconds and 1 GB for one sweep, and
+under a second more for each further slot of one sweep.
 
 ## The code
 src/input reads the files, src/mosaic does the math, and src/picture paints. None of them can touch a
