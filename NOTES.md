@@ -1,11 +1,10 @@
 # Notes
 
 ## Open questions
-- **Should the catchments' file end with an `end` line, as a scan does?** The ticket gives it none. So
-  a file that's cut short after a third corner is accepted, and that catchment has the wrong outline.
-- **Does anything else write to `--out` while the picture is being saved?** Rule 8 assumes not. The
-  last check comes just before the save, so a file that another program puts there during the save
-  itself is replaced. That's a moment for a usual picture, and a few seconds for the largest.
+- **Should `--hide-under` keep a row whose rain isn't fully known?** The ticket doesn't say. A row that
+  reads `no data`, `off the map` or `at least` may have had any amount, and counting it as under AMOUNT
+  would pass it for dry, against rules 1, 3 and 11. So it's always shown. While a slot has no scan,
+  every total has a gap, and nothing is left out.
 
 ## Rules that must always hold
 1. A missing or blocked gate never changes a cell, and is never taken for zero rain.
@@ -22,6 +21,10 @@
 11. A gap never passes for dry weather: each total that has one is marked, in the tables and the
     picture, and no complete total is.
 12. Another scan never lowers a total, and neither the scans' order nor a repeated scan changes one.
+13. A row that's shown says just what it says without `--hide-under`, and the picture is the same byte
+    for byte.
+14. Every gauge and catchment is either shown or counted as under AMOUNT, and never both.
+15. Raising AMOUNT never brings a row back.
 
 ## Other rules
 - A gate covers each cell that it overlaps, and a gauge reads its cell. So a gauge under a blocked gate
@@ -37,8 +40,8 @@
 - A line of any file may end with LF, CR LF or CR.
 - A scan with no `end` line is refused, since it may have been cut short. One with no sweeps, from a
   radar that's down, is accepted.
-- The grid, the scale, the gauges and the catchments need no `end` line, so one that's cut short may be
-  accepted.
+- The grid, the scale, the gauges and the catchments have no `end` line, so one that's cut short may be
+  accepted. A catchment that's cut after a third corner then has the wrong outline.
 - A number such as -99 or -999 is refused as a gate, and isn't read as missing or as dry.
 - Without a period, scans from different slots are refused.
 - A slot, `--from` or `--to` that's outside the years 0 to 9999 in UTC is refused.
@@ -63,13 +66,15 @@
   always shows the map, even where that cuts into a close neighbor's ring.
 - A gauge's number goes to the right of its ring, to the left, above or below, wherever it's whole,
   clear of other numbers, and nearer to its own ring than to any other. If there's no such place, the
-  ring has no number, and the gauge is still in the table. A larger `--zoom` makes room, except
-  between gauges in one cell, which share a ring that has room for two numbers.
+  ring has no number, which doesn't affect the table. A larger `--zoom` makes room, except between
+  gauges in one cell, which share a ring that has room for two numbers.
 - The white space after a picture's `P6` is a space, tab, LF, vertical tab, form feed or CR. The rest
   of the file isn't looked at, so a picture that's cut short is replaced.
 - An `--out` that's one of the run's inputs is refused as an input, even if it's empty. One that
   can't be read exits with 3, even if it's empty or a picture.
 - `--out` is checked once the inputs are read, and again just before the save.
+- Nothing else writes to `--out` during the save. Rule 8 relies on that, since a file that's put there
+  after the last check is replaced.
 - A scan with no sweeps counts as its slot's scan, though it sees nothing. A period with no scan in it
   isn't refused, and is all no data.
 - With a period, a scan is read once for its slot, and again when that slot is merged. It's refused if
@@ -80,3 +85,7 @@
   and two catchments may have the same name.
 - The dots of a gap have the color of no data's ground. One of them touches the cell's middle pixel,
   so it shows inside a gauge's ring.
+- `--hide-under` leaves out a row just if its rate, or its complete total, is less than AMOUNT as
+  printed. The count's "of" is all the gauges or catchments, including those whose rain isn't known.
+- AMOUNT is written in digits, with at most two after a point. So `.5` is accepted, and `5.000`, `+5`
+  and `1e2` are refused.
