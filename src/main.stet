@@ -20,6 +20,7 @@ import picture/painter { Zoom }
 import picture/scale { Scale }
 import picture/sheet
 import ./report
+import ./tables { Table }
 
 // No other code changes a file.
 claim never uses files except [files.read, save_picture]
@@ -68,7 +69,7 @@ data Setup {
 }
 
 // What a run saves and prints.
-data Results { picture: Canvas, text: Text }
+data Results { picture: Canvas, summary: Text, tables: List<Table> }
 
 fn load<T: Owned>(file: cli.File, parse: fn(Str) -> T fails BadInput) -> T {
   text = io.read_text(file.path()) catch e { fail Failure.bad_input(e.unquoted()) }
@@ -259,9 +260,11 @@ fn map_one_slot(options: Options, setup: Setup) -> Results {
     sheet.draw(mosaic, law, scale, shades, zoom, places, report.slot_name(scan.slot))
   }
 
-  var text = report.summary(scan.slot, mosaic)
-  if not gauges.is_empty() { text += "\n" + report.gauge_table(gauges, mosaic, law) }
-  Results { picture, text }
+  Results {
+    picture,
+    summary: report.summary(scan.slot, mosaic),
+    tables: [report.gauge_table(gauges, mosaic, law)],
+  }
 }
 
 fn add_up_period(options: Options, setup: Setup, period: Period) -> Results {
@@ -289,10 +292,11 @@ fn add_up_period(options: Options, setup: Setup, period: Period) -> Results {
     sheet.draw_totals(rainfall, scale, shades, zoom, places, report.period_name(period))
   }
 
-  var text = report.period_summary(rainfall)
-  if not gauges.is_empty() { text += "\n" + report.gauge_totals(gauges, rainfall) }
-  if not catchments.is_empty() { text += "\n" + report.catchment_totals(catchments, rainfall) }
-  Results { picture, text }
+  Results {
+    picture,
+    summary: report.period_summary(rainfall),
+    tables: [report.gauge_totals(gauges, rainfall), report.catchment_totals(catchments, rainfall)],
+  }
 }
 
 fn run(options: Options) {
@@ -325,8 +329,9 @@ fn run(options: Options) {
     some(asked) => add_up_period(options, setup, asked)
   }
 
+  text = tables.below(results.summary, results.tables)
   save_picture(results.picture, options.out.path())
-  io.write_stdout(results.text) catch e { fail Failure.write_failed(e.unquoted()) }
+  io.write_stdout(text) catch e { fail Failure.write_failed(e.unquoted()) }
 }
 
 fn report_error(exit_code: u8, message: Str) -> u8 {

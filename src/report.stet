@@ -1,7 +1,6 @@
 // The text that the command prints: how much of the map was seen, and the rain at each gauge
 // and over each catchment.
 import time
-import unicode
 import input/gauge_file { Gauge }
 import mosaic/catchment { Catchment }
 import mosaic/composite { Mosaic }
@@ -10,6 +9,7 @@ import mosaic/period { Period }
 import mosaic/rain { RainLaw }
 import mosaic/rainfall { Rainfall }
 import mosaic/total { Total }
+import ./tables { Row, Table }
 
 // A time slot, as in "2027-01-07 06:00:00 UTC".
 pub fn slot_name(slot: Moment) -> Text { "{time.date(slot)} {time.time_of_day(slot)} UTC" }
@@ -20,25 +20,25 @@ pub fn summary(slot: Moment, mosaic: Mosaic) -> Text {
   "{slot_name(slot)}\nCells with no data: {unseen} of {all}\n"
 }
 
-pub fn gauge_table(gauges: [Gauge], mosaic: Mosaic, law: RainLaw) -> Text {
-  unicode.format_table(gauge_rows(gauges, mosaic, law), [:right, :left, :right, :right])
-}
-
-fn gauge_rows(gauges: [Gauge], mosaic: Mosaic, law: RainLaw) -> List<List<Text>> {
-  // Below the heading, each gauge has a row, with its number, its name and its own cell's values.
-  claim result.size == gauges.size + 1
+pub fn gauge_table(gauges: [Gauge], mosaic: Mosaic, law: RainLaw) -> Table {
+  // Each gauge has a row, with its number, its name and its own cell's values.
+  claim result.rows.size == gauges.size
   claim every index, gauge in gauges {
     cell = mosaic.cell_at(gauge.place)
-    result[index + 1] == ["{index + 1}", gauge.name, dbz_text(cell), rate_text(cell, law)]
+    result.rows[index].words == ["{index + 1}", gauge.name, dbz_text(cell), rate_text(cell, law)]
   }
 
-  var rows: List<List<Text>> = [["#", "gauge", "dBZ", "mm/h"]]
+  var rows = List<Row>()
   for index, gauge in gauges {
     cell = mosaic.cell_at(gauge.place)
-    rows.push(["{index + 1}", gauge.name, dbz_text(cell), rate_text(cell, law)])
+    rows.push(Row { words: ["{index + 1}", gauge.name, dbz_text(cell), rate_text(cell, law)] })
   }
 
-  rows
+  Table {
+    heading: ["#", "gauge", "dBZ", "mm/h"],
+    alignments: [:right, :left, :right, :right],
+    rows,
+  }
 }
 
 fn dbz_text(cell: Cell?) -> Text {
@@ -74,45 +74,37 @@ pub fn period_summary(rainfall: Rainfall) -> Text {
     """
 }
 
-pub fn gauge_totals(gauges: [Gauge], rainfall: Rainfall) -> Text {
-  unicode.format_table(gauge_total_rows(gauges, rainfall), [:right, :left, :right, :right])
-}
-
-fn gauge_total_rows(gauges: [Gauge], rainfall: Rainfall) -> List<List<Text>> {
-  claim result.size == gauges.size + 1
+pub fn gauge_totals(gauges: [Gauge], rainfall: Rainfall) -> Table {
+  claim result.rows.size == gauges.size
   claim every index, gauge in gauges {
     total = rainfall.total_at(gauge.place)
-    result[index + 1] == ["{index + 1}", gauge.name, depth_text(total), seen_text(total)]
+    result.rows[index].words == ["{index + 1}", gauge.name, depth_text(total), seen_text(total)]
   }
 
-  var rows: List<List<Text>> = [["#", "gauge", "mm", "seen"]]
+  var rows = List<Row>()
   for index, gauge in gauges {
     total = rainfall.total_at(gauge.place)
-    rows.push(["{index + 1}", gauge.name, depth_text(total), seen_text(total)])
+    rows.push(Row { words: ["{index + 1}", gauge.name, depth_text(total), seen_text(total)] })
   }
 
-  rows
+  Table { heading: ["#", "gauge", "mm", "seen"], alignments: [:right, :left, :right, :right], rows }
 }
 
-pub fn catchment_totals(catchments: [Catchment], rainfall: Rainfall) -> Text {
-  unicode.format_table(catchment_rows(catchments, rainfall), [:left, :right, :right])
-}
-
-fn catchment_rows(catchments: [Catchment], rainfall: Rainfall) -> List<List<Text>> {
-  claim result.size == catchments.size + 1
+pub fn catchment_totals(catchments: [Catchment], rainfall: Rainfall) -> Table {
+  claim result.rows.size == catchments.size
   claim every index, catchment in catchments {
     if rainfall.total_over(catchment) returns total {
-      result[index + 1] == [catchment.name, depth_text(total), seen_text(total)]
+      result.rows[index].words == [catchment.name, depth_text(total), seen_text(total)]
     }
   }
 
-  var rows: List<List<Text>> = [["catchment", "mm", "seen"]]
+  var rows = List<Row>()
   for catchment in catchments {
     total = rainfall.total_over(catchment)
-    rows.push([catchment.name, depth_text(total), seen_text(total)])
+    rows.push(Row { words: [catchment.name, depth_text(total), seen_text(total)] })
   }
 
-  rows
+  Table { heading: ["catchment", "mm", "seen"], alignments: [:left, :right, :right], rows }
 }
 
 fn depth_text(total: Total?) -> Text {
