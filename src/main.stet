@@ -20,7 +20,7 @@ import picture/painter { Zoom }
 import picture/scale { Scale }
 import picture/sheet
 import ./report
-import ./tables { Table }
+import ./tables { Amount, Table }
 
 // No other code changes a file.
 claim never uses files except [files.read, save_picture]
@@ -36,6 +36,7 @@ data Options {
   to: Text?,              // the end of that period, which isn't a slot
   step: Minutes?,         // the minutes from one of its slots to the next
   catchments: cli.File?,  // the catchments to print that period's totals for
+  hide_under: Text?,      // leave out the rows that had less rain, in mm/h or a period's mm
   blend: Bool,            // shade each band toward the next one's color
   bare: Bool,             // draw only the cells, with no legend or gauges
   zoom: Zoom?,            // how many pixels wide a cell is (by default, as many as fit in 800)
@@ -52,7 +53,8 @@ Options is cli.Cli {
   b as "-b NUMBER",
   from as "--from TIME",
   to as "--to TIME",
-  step as "--every MINUTES"
+  step as "--every MINUTES",
+  hide_under as "--hide-under AMOUNT"
 }
 
 // The ways that a run can fail. Each one holds the message for the user.
@@ -153,6 +155,13 @@ fn choose_period(options: Options) -> Period? {
 fn parse_time(option: Str, word: Str) -> Moment {
   time.parse(word) else fail Failure.bad_input(
     "{option} needs a time such as 2027-01-07T06:00:00Z, but found \"{word}\""
+  )
+}
+
+fn choose_amount(asked: Text?) -> Amount? {
+  word = try asked
+  tables.parse_amount(word) else fail Failure.bad_input(
+    "--hide-under needs a number from 0.01 to 10000 with up to 2 decimals, but found \"{word}\""
   )
 }
 
@@ -308,6 +317,7 @@ fn run(options: Options) {
   claim before io.save_with(_, _) { refuse_to_overwrite_input returned _ }
 
   period = choose_period(options)
+  hide_under = choose_amount(options.hide_under)
   law = RainLaw(options.a, options.b) catch _ {
     fail Failure.bad_input("-a and -b give rain rates that are too large to hold")
   }
@@ -329,7 +339,7 @@ fn run(options: Options) {
     some(asked) => add_up_period(options, setup, asked)
   }
 
-  text = tables.below(results.summary, results.tables)
+  text = tables.below(results.summary, results.tables, hide_under)
   save_picture(results.picture, options.out.path())
   io.write_stdout(text) catch e { fail Failure.write_failed(e.unquoted()) }
 }

@@ -1119,3 +1119,159 @@ test "--blend shades a total within its band, and keeps its dots" with scenarios
       == Set.of(["bc00bc", "303030"])
   })
 }
+
+// The tests from here on are of --hide-under.
+
+// Four cells with a gauge in each. `a` is a slot by itself, and `0600` and `0630` make a period.
+fn with_quiet_river(scene: fn()) {
+  with_tool(() => {
+    write_file("gauges", "0.5 0.5 Weir\n1.5 0.5 Long Meadow Farm\n2.5 0.5 Ford\n3.5 0.5 Mill\n")
+    write_file("catchments", upper_otter + catchment_text("Brook", "2 0, 4 0, 4 1, 2 1"))
+    write_file("a", row_scan(today("06:00"), "40 M 22.9 M 23 M -30"))
+    write_file("0600", row_scan(today("06:00"), "40 M 30 M 50 M -30"))
+    write_file("0630", row_scan(today("06:30"), "-30 M 23 M 40 M 30"))
+    scene()
+  })
+}
+
+fn quiet_slot(rest: [Str]) -> CommandResult {
+  lines = ["2027-01-07 06:00:00 UTC", "Cells with no data: 0 of 4"] + rest
+  CommandResult { stdout: lines.join("\n") + "\n" }
+}
+
+test "a gauge with less rain is left out, and the rest keep their numbers" with scenarios {
+  with_quiet_river(() => {
+    // Ford's rate is 0.9985 before it's rounded.
+    expect run_with("--gauges gauges --hide-under 1 a") == quiet_slot([
+      "Gauges under 1.00 mm/h: 2 of 4",
+      "",
+      "#  gauge    dBZ   mm/h",
+      "1  Weir   40.00  11.53",
+      "3  Ford   23.00   1.00",
+    ])
+  })
+}
+
+test "a table with no rows is left out, and so is the count if there are no gauges" with scenarios {
+  with_quiet_river(() => {
+    expect run_with("--gauges gauges --hide-under 10000 a")
+      == quiet_slot(["Gauges under 10000.00 mm/h: 4 of 4"])
+    expect run_with("--hide-under 0.01 a") == quiet_slot([])
+
+    write_file("gauges", "# None yet.\n")
+    expect run_with("--gauges gauges --hide-under 0.01 a") == quiet_slot([])
+  })
+}
+
+test "the counts have commas, and the amount has none" with scenarios {
+  with_quiet_river(() => {
+    write_file("gauges", "0.5 0.5 Weir\n".repeat(1200))
+    expect run_with("--gauges gauges --bare --hide-under 1234.5 a")
+      == quiet_slot(["Gauges under 1234.50 mm/h: 1,200 of 1,200"])
+  })
+}
+
+fn run_quiet_period(arguments: Str) -> CommandResult {
+  run_with("--catchments catchments {period_until("07:00", 30)} {arguments} 0600 0630")
+}
+
+fn quiet_period(rest: [Str]) -> CommandResult {
+  summary = [
+    "2027-01-07 06:00:00 UTC to 2027-01-07 07:00:00 UTC",
+    "Slots with no scan: 0 of 2",
+    "Cells with no data: 0 of 4",
+    "Cells with a gap: 0 of 4",
+  ]
+
+  CommandResult { stdout: (summary + rest).join("\n") + "\n" }
+}
+
+test "with a period, the amount is in mm, and catchments are left out too" with scenarios {
+  with_quiet_river(() => {
+    expect run_quiet_period("--gauges gauges --hide-under 5.77") == quiet_period([
+      "Gauges under 5.77 mm: 2 of 4",
+      "Catchments under 5.77 mm: 1 of 2",
+      "",
+      "#  gauge     mm  seen",
+      "1  Weir    5.77  100%",
+      "3  Ford   30.08  100%",
+      "",
+      "catchment     mm  seen",
+      "Brook      15.72  100%",
+    ])
+
+    expect run_quiet_period("--gauges gauges --hide-under 20") == quiet_period([
+      "Gauges under 20.00 mm: 3 of 4",
+      "Catchments under 20.00 mm: 2 of 2",
+      "",
+      "#  gauge     mm  seen",
+      "3  Ford   30.08  100%",
+    ])
+
+    expect run_quiet_period("--hide-under 0.5") == quiet_period([
+      "Catchments under 0.50 mm: 0 of 2",
+      "",
+      "catchment       mm  seen",
+      "Upper Otter   3.82  100%",
+      "Brook        15.72  100%",
+    ])
+  })
+}
+
+test "a gauge with no data, or off the map, is never taken for a quiet one" with scenarios {
+  expected = """
+    2027-01-07 06:00:00 UTC
+    Cells with no data: 1 of 4
+    Gauges under 10000.00 mm/h: 3 of 5
+
+    #  gauge  dBZ         mm/h
+    3  Gorge    -      no data
+    5  Coast    -  off the map
+
+    """
+  with_tool(() => {
+    expect run_with("--gauges gauges --hide-under 10000 west east")
+      == CommandResult { stdout: expected }
+  })
+}
+
+test "nor is a total that has a gap, however low it is" with scenarios {
+  expected = """
+    2027-01-07 06:00:00 UTC to 2027-01-07 06:30:00 UTC
+    Slots with no scan: 0 of 3
+    Cells with no data: 1 of 4
+    Cells with a gap: 1 of 4
+    Gauges under 6.00 mm: 1 of 4
+    Catchments under 6.00 mm: 1 of 3
+
+    #  gauge               mm  seen
+    2  Ford     at least 0.33   66%
+    3  Farm           no data    0%
+    4  Estuary    off the map     -
+
+    catchment               mm  seen
+    Upper Otter  at least 3.05   83%
+    Blocked            no data    0%
+
+    """
+  with_three_slots(() => {
+    blocked = catchment_text("Blocked", "2 0, 3 0, 3 1, 2 1")
+    write_file("catchments", upper_otter + blocked + catchment_text("Dry", "3 0, 4 0, 4 1, 3 1"))
+    expect run_three_slots("--catchments catchments --hide-under 6")
+      == CommandResult { stdout: expected }
+  })
+}
+
+test "a bad amount is refused by the option's name, and nothing is saved" with scenarios {
+  wanted = "--hide-under needs a number from 0.01 to 10000 with up to 2 decimals"
+  with_quiet_river(() => {
+    for bad in ["0", "1.005", "10000.01", "-1", "lots"] {
+      expect run_with("--gauges gauges --hide-under {bad} a")
+        == refused("{wanted}, but found \"{bad}\"")
+    }
+
+    forgotten = run_with("a --hide-under")
+    expect forgotten.exit_code == 2 and forgotten.stderr.contains("--hide-under")
+    expect read_file_bytes("map") is none
+  })
+}

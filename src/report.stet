@@ -9,7 +9,7 @@ import mosaic/period { Period }
 import mosaic/rain { RainLaw }
 import mosaic/rainfall { Rainfall }
 import mosaic/total { Total }
-import ./tables { Row, Table }
+import ./tables { Rain, Row, Table }
 
 // A time slot, as in "2027-01-07 06:00:00 UTC".
 pub fn slot_name(slot: Moment) -> Text { "{time.date(slot)} {time.time_of_day(slot)} UTC" }
@@ -31,10 +31,15 @@ pub fn gauge_table(gauges: [Gauge], mosaic: Mosaic, law: RainLaw) -> Table {
   var rows = List<Row>()
   for index, gauge in gauges {
     cell = mosaic.cell_at(gauge.place)
-    rows.push(Row { words: ["{index + 1}", gauge.name, dbz_text(cell), rate_text(cell, law)] })
+    rows.push(Row {
+      words: ["{index + 1}", gauge.name, dbz_text(cell), rate_text(cell, law)],
+      rain: known_rate(cell, law),
+    })
   }
 
   Table {
+    title: "Gauges",
+    unit: "mm/h",
     heading: ["#", "gauge", "dBZ", "mm/h"],
     alignments: [:right, :left, :right, :right],
     rows,
@@ -58,6 +63,10 @@ fn rate_text(cell: Cell?, law: RainLaw) -> Text {
     some(:no_data) => "no data"
     some(:seen(dbz)) => law.rate(dbz).text()
   }
+}
+
+fn known_rate(cell: Cell?, law: RainLaw) -> Rain? {
+  if cell is some(:seen(dbz)) { Rain.units(law.rate(dbz).units) } else { none }
 }
 
 pub fn period_name(period: Period) -> Text { "{slot_name(period.from)} to {slot_name(period.to)}" }
@@ -84,10 +93,19 @@ pub fn gauge_totals(gauges: [Gauge], rainfall: Rainfall) -> Table {
   var rows = List<Row>()
   for index, gauge in gauges {
     total = rainfall.total_at(gauge.place)
-    rows.push(Row { words: ["{index + 1}", gauge.name, depth_text(total), seen_text(total)] })
+    rows.push(Row {
+      words: ["{index + 1}", gauge.name, depth_text(total), seen_text(total)],
+      rain: known_depth(total),
+    })
   }
 
-  Table { heading: ["#", "gauge", "mm", "seen"], alignments: [:right, :left, :right, :right], rows }
+  Table {
+    title: "Gauges",
+    unit: "mm",
+    heading: ["#", "gauge", "mm", "seen"],
+    alignments: [:right, :left, :right, :right],
+    rows,
+  }
 }
 
 pub fn catchment_totals(catchments: [Catchment], rainfall: Rainfall) -> Table {
@@ -101,10 +119,19 @@ pub fn catchment_totals(catchments: [Catchment], rainfall: Rainfall) -> Table {
   var rows = List<Row>()
   for catchment in catchments {
     total = rainfall.total_over(catchment)
-    rows.push(Row { words: [catchment.name, depth_text(total), seen_text(total)] })
+    rows.push(Row {
+      words: [catchment.name, depth_text(total), seen_text(total)],
+      rain: known_depth(total),
+    })
   }
 
-  Table { heading: ["catchment", "mm", "seen"], alignments: [:left, :right, :right], rows }
+  Table {
+    title: "Catchments",
+    unit: "mm",
+    heading: ["catchment", "mm", "seen"],
+    alignments: [:left, :right, :right],
+    rows,
+  }
 }
 
 fn depth_text(total: Total?) -> Text {
@@ -129,4 +156,9 @@ fn seen_text(total: Total?) -> Text {
     some(:at_least(_, percent)) => "{percent}%"
     some(:complete(_)) => "100%"
   }
+}
+
+// A total that has a gap is only a lower bound, so it can't show that there was little rain.
+fn known_depth(total: Total?) -> Rain? {
+  if total is some(:complete(depth)) { Rain.units(depth.units) } else { none }
 }

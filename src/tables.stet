@@ -1,16 +1,58 @@
-// The tables that are printed below the summary.
+// The tables that are printed below the summary, and which of their rows are left out.
 import unicode { Align }
 
-pub data Row { words: List<Text> }
+// In mm/h or in mm, whichever the table has.
+pub type Rain = Decimal(2)
+pub type Amount = Rain where 0.01 <= it <= 10_000
 
-pub data Table { heading: List<Text>, alignments: List<Align>, rows: List<Row> }
+// `rain` is none unless all of it was seen.
+pub data Row { words: List<Text>, rain: Rain? }
 
-// A table with no rows is left out, along with its blank line.
-fn Table.text(self) -> Text {
-  if @rows.is_empty() { return "" }
-  "\n" + unicode.format_table([@heading] + @rows.map(row => row.words), @alignments)
+pub data Table {
+  title: Text,
+  unit: Text,
+  heading: List<Text>,
+  alignments: List<Align>,
+  rows: List<Row>,
 }
 
-pub fn below(summary: Str, tables: [Table]) -> Text {
-  summary + tables.map(table => table.text()).join("")
+// `read` alone would also take 1e2, and 5.000, which some people write for five thousand.
+pub fn parse_amount(word: Str) -> Amount? {
+  (_, decimals) = word.cut('.')
+  if decimals is some(digits) and digits.size > 2 { return none }
+  if not word.bytes.all(byte => byte is '0'..='9' | '.') { return none }
+  Amount.of(try Rain.read(word))
+}
+
+// Rain that isn't known may have been heavy, so it's under no amount.
+fn Row.is_under(self, amount: Amount) -> Bool { @rain is some(rain) and rain < amount }
+
+fn Table.shown_rows(self, hide_under: Amount?) -> List<Row> {
+  amount = hide_under else return @rows
+  @rows.filter(row => not row.is_under(amount))
+}
+
+fn Table.count_under(self, amount: Amount) -> Int { @rows.count(row => row.is_under(amount)) }
+
+fn Table.count_line(self, amount: Amount) -> Text {
+  if @rows.is_empty() { return "" }
+  under = @count_under(amount).with_commas()
+  "{@title} under {amount} {@unit}: {under} of {@rows.size.with_commas()}\n"
+}
+
+// A table with no rows is left out, along with its blank line.
+fn Table.text(self, hide_under: Amount?) -> Text {
+  shown = @shown_rows(hide_under)
+  if shown.is_empty() { return "" }
+  "\n" + unicode.format_table([@heading] + shown.map(row => row.words), @alignments)
+}
+
+pub fn below(summary: Str, tables: [Table], hide_under: Amount?) -> Text {
+  var text = Text(summary)
+  if hide_under is some(amount) {
+    for table in tables { text += table.count_line(amount) }
+  }
+
+  for table in tables { text += table.text(hide_under) }
+  text
 }
