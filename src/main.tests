@@ -8,6 +8,7 @@ import mosaic/grid { Coordinate, Place, Position }
 import mosaic/model { Beam }
 import mosaic/outlines { held_cells, random_outline }
 import mosaic/scenes { Scene, random_radar, random_scene }
+import mosaic/total { Millimeters }
 import picture/color { Color }
 import picture/eye { shows_on }
 import server/scenarios {
@@ -973,12 +974,14 @@ fn slot_time(slot: Int, step: Minutes) -> Text {
 
 fn Storm.files(self) -> List<Text> { @scans.flat_map(names => copy names) }
 
+fn Storm.arguments(self, options: Str, files: [Text]) -> Text {
+  period = "--from {today("06:00")} --to {slot_time(@scans.size, @step)} --every {@step}"
+  "--gauges gauges --catchments catchments {period} {options} after {files.join(" ")} before"
+}
+
 // Returns the lines that are printed after the period's, with their padding taken out.
 fn Storm.run(self, options: Str, files: [Text]) -> List<Text> {
-  period = "--from {today("06:00")} --to {slot_time(@scans.size, @step)} --every {@step}"
-  outcome = run_with(
-    "--gauges gauges --catchments catchments {period} {options} after {files.join(" ")} before"
-  )
+  outcome = run_with(@arguments(options, files))
   expect outcome.exit_code == 0
   outcome.stdout.lines()[1..].map(line => line.words().list().join(" "))
 }
@@ -1273,5 +1276,72 @@ test "a bad amount is refused by the option's name, and nothing is saved" with s
     forgotten = run_with("a --hide-under")
     expect forgotten.exit_code == 2 and forgotten.stderr.contains("--hide-under")
     expect read_file_bytes("map") is none
+  })
+}
+
+// The summary and then each table, as lines with their padding taken out.
+fn paragraphs(outcome: CommandResult) -> List<List<Text>> {
+  expect outcome.exit_code == 0
+  outcome.stdout.split_text("\n\n")
+    .map(part => { part.lines().map(line => line.words().list().join(" ")) })
+}
+
+// The rain that a printed row gives as a plain number. It's the last number, after any dBZ.
+fn printed_rain(row: Str) -> Millimeters? {
+  if row.contains("at least") { return none }
+  Millimeters.read(try row.words().list().last_where(word => word.has('.')))
+}
+
+// The model: what --hide-under should make of the paragraphs that are printed without it.
+fn without_quiet_rows(plain: [List<Text>], amount: Millimeters) -> List<List<Text>> {
+  var parts: List<List<Text>> = [plain[0]]
+  for table in plain[1..] {
+    (heading, rows) = (table[0], table[1..])
+    title = if heading.starts_with("catchment") { "Catchments" } else { "Gauges" }
+    unit = if heading.ends_with("mm/h") { "mm/h" } else { "mm" }
+    kept = rows.filter(row => not (printed_rain(row) is some(rain) and rain < amount))
+    parts[0].push("{title} under {amount} {unit}: {rows.size - kept.size} of {rows.size}")
+    if not kept.is_empty() { parts.push([heading] + kept) }
+  }
+
+  parts
+}
+
+// Raises the amount past a few of the rows, trying each one's own rain and 0.01 more.
+fn check_hiding(arguments: Str, seed: u64) {
+  plain = paragraphs(run_with(arguments))
+  picture = read_file_bytes("map")
+
+  var rng = random.new(seed), shown = plain[1..].flat_map(table => copy table)
+  var rains = shown.filter_map(row => printed_rain(row))
+  rng.shuffle(edit rains)
+  var amounts: List<Millimeters> = [0.01, 10_000]
+  for rain in rains.first_items(2) { amounts.append([rain, rain + 0.01]) }
+
+  for amount in amounts.filter(near => 0.01 <= near <= 10_000).sorted() {
+    write_file("map", "")
+    printed = paragraphs(run_with("--hide-under {amount} {arguments}"))
+    expect printed == without_quiet_rows(plain, amount)
+    expect read_file_bytes("map") == picture
+
+    rows = printed[1..].flat_map(table => copy table)
+    expect rows.all(row => shown.has(row))
+    shown = rows
+  }
+}
+
+test "--hide-under changes one slot's table as the model does, and not its picture" (seed: u64)
+    with scenarios {
+  with_tool(() => {
+    scene = random_scene(seed)
+    _ = write_gauges(scene.grid, seed +% 1)
+    check_hiding("--gauges gauges --zoom 4{write_scene(scene)}", seed)
+  })
+}
+
+test "and so it does for a period" (seed: u64) with scenarios {
+  with_tool(() => {
+    storm = write_storm(seed)
+    check_hiding(storm.arguments("--zoom 4", storm.files()), seed)
   })
 }
