@@ -30,6 +30,7 @@ It prints this. The numbers match the markers on the map, though a crowded marke
 | `--blend` | Shades each band toward the next one's color. |
 | `--zoom 4` | Sets how many pixels wide a cell is. The default is as many as fit in 800, or else 1. |
 | `--bare` | Draws only the cells, with no legend and no markers. |
+| `--hide-under 5` | Leaves the rows that had less rain out of the tables, as shown below. |
 
 `--out`, or `-o`, may name a new file, an empty one, `/dev/null`, or a PPM picture, which is a file that
 begins with `P6` and white space. Its name doesn't matter, and a link is judged by the file that it
@@ -78,6 +79,40 @@ It prints this:
 - **`seen`** is the share of slots that were seen, over all the row's cells, rounded down.
 - **The picture** reads the scale's bounds as mm, and dots each cell that has a gap with no data's
   color. So a cell is at least 2 pixels wide, and the grid at most 5,000 cells each way.
+
+## Leaving out the quiet rows
+`--hide-under AMOUNT` leaves out each gauge and catchment that had less rain than AMOUNT, and counts
+them in the summary:
+
+    tmp/main --grid sample/basin.grid --scale sample/rain.scale \
+      --gauges sample/river.gauges --catchments sample/river.catchments \
+      --from 2027-01-07T06:00:00Z --to 2027-01-07T06:30:00Z --every 15 \
+      --hide-under 5 -o tmp/totals.ppm sample/*.scan sample/0615/*.scan
+
+It prints this:
+
+    2027-01-07 06:00:00 UTC to 2027-01-07 06:30:00 UTC
+    Slots with no scan: 0 of 2
+    Cells with no data: 6,248 of 43,200
+    Cells with a gap: 10,967 of 43,200
+    Gauges under 5.00 mm: 2 of 6
+    Catchments under 5.00 mm: 1 of 2
+
+    #  gauge                    mm  seen
+    1  Mill Weir             45.04  100%
+    3  Tanners Ford  at least 3.85   50%
+    5  Ridge Farm          no data    0%
+    6  Estuary         off the map     -
+
+    catchment                 mm  seen
+    Tanners Brook  at least 0.22   56%
+
+- **AMOUNT** is in mm/h for one slot, and in mm with a period. It's from 0.01 to 10000, with up to 2
+  decimals. A row that reads exactly AMOUNT stays.
+- **A row that reads `at least`, `no data` or `off the map` always stays,** since it may have had any
+  amount. So if a slot has no scan at all, nothing is left out.
+- **The other rows** keep their order and their numbers, and a table with no rows is left out. The
+  picture is the same, with all its markers.
 
 ## The files
 All are text. Blank lines, and lines that start with `#`, are skipped. A place is km east and km north
@@ -133,8 +168,9 @@ and has to hold at least one. Catchments may overlap, and aren't drawn.
 - The check on a scale assumes ordinary color vision, so a color-blind reader may still take a band for
   no data.
 - Markers may hide the cells around a gauge, and `--bare` shows those cells.
-- The grid, the scale, the gauges and the catchments need no `end` line, so one that's cut short may be
+- The grid, the scale, the gauges and the catchments have no `end` line, so one that's cut short may be
   accepted.
+- Nothing else may write to `--out` while the picture is being saved.
 
 ## What's proved, and what's only tested
 The proofs hold for every input, in a run that doesn't panic or run out of memory.

@@ -48,3 +48,12 @@ printf 'southwest 0 0\ncell 30\ncolumns 10\nrows 10\n' > grid
 totals --grid grid --from 2027-01-01T00:00:00Z --to 2027-02-01T00:00:00Z --every 1 month/*
 expect_line 'no scan: 0 of 44,640$'
 for name in Far All; do expect_line "$name  *2031.12  100%$"; done
+
+# That period with a great many gauges, of which all but the last are quiet.
+awk 'BEGIN { for (i = 0; i < 100000; i++) print "299 299 Far"; print "-1 -1 Sea" }' > gauges
+totals --grid grid --from 2027-01-01T00:00:00Z --to 2027-02-01T00:00:00Z --every 1 \
+  --bare --hide-under 2031.13 month/*
+expect_line '^Gauges under 2031.13 mm: 100,000 of 100,001$'
+expect_line '^Catchments under 2031.13 mm: 2 of 2$'
+expect_line '^100001  Sea  *off the map  *-$'
+[ "$(wc -l < table)" -eq 9 ]

@@ -55,6 +55,27 @@ Upper Otter             0.42  100%
 Tanners Brook  at least 0.22   56%
 END
 
+# The quiet rows are left out, but not those with a gap, and the picture is the same.
+totals --hide-under 5 -o hidden.ppm "$sample"/*.scan "$sample"/0615/*.scan > hidden
+cmp totals.ppm hidden.ppm
+diff - hidden <<'END'
+2027-01-07 06:00:00 UTC to 2027-01-07 06:30:00 UTC
+Slots with no scan: 0 of 2
+Cells with no data: 6,248 of 43,200
+Cells with a gap: 10,967 of 43,200
+Gauges under 5.00 mm: 2 of 6
+Catchments under 5.00 mm: 1 of 2
+
+#  gauge                    mm  seen
+1  Mill Weir             45.04  100%
+3  Tanners Ford  at least 3.85   50%
+5  Ridge Farm          no data    0%
+6  Estuary         off the map     -
+
+catchment                 mm  seen
+Tanners Brook  at least 0.22   56%
+END
+
 # A scan may come through a pipe, though it can't be read twice as the others are.
 cat "$sample/brack-point.scan" | totals -o piped.ppm "$sample"/0615/*.scan /dev/stdin \
   "$sample/alder-hill.scan" "$sample/cold-tor.scan" | diff table -
