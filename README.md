@@ -184,12 +184,13 @@ The proofs hold for every input, in a run that doesn't panic or run out of memor
 | `--blend` keeps each band's own color at its bound, leaves the first and last bands flat, and doesn't change no data. | The shades in between are only tested, as is that a sound blend is accepted. |
 | Each pixel of the bare map has its own cell's color, with north at the top. Every cell that was seen differs from both shades of no data by at least 64 of 255 in red, green or blue, with `--blend` too. | That the difference is also clear to the eye is only tested, against a model of ordinary color vision. So is writing the pixels as a PPM. |
 | In the usual picture, the middle of each gauge's cell has the color for what the table says, however the markers overlap. The legend covers none of the map. | How the markers and the legend look, that markers stay near their gauges, and that each number is whole and beside its own ring, are only tested. |
-| Each gauge has a row in the table, with the values of the cell that it's in. A cell with no data gets "no data", and never a number. The count of such cells is exact. | Laying out the table and the summary is only tested. |
+| Without `--hide-under`, each gauge has a row in the table, with the values of the cell that it's in. A cell with no data gets "no data", and never a number. The count of such cells is exact. | Laying out the table and the summary is only tested. |
 | A period is accepted just if it's a whole number of steps and at most 31 days. A time is one of its slots just if it's at the start of one of those steps, and is outside it just if it's before `--from`, or at `--to` or later. | Reading the options is only tested, and so is that each slot's scans are merged together and added once. |
 | Adding a slot adds its rate to each cell that it saw, and changes no other. A cell's total is that sum times the step, rounded once with halves up. It's no data just if no slot saw it, complete just if all did, and otherwise a lower bound. | The counts of slots and cells above the tables are only tested. |
 | A stronger echo in a slot, or one where there was none, never lowers a cell's total, and two slots add up the same in either order. | That's proved a step at a time. That another scan never lowers a whole run's totals, and that order and repeats don't change them, is only tested. |
 | A catchment's total is the mean over the cells that were found in it, each counted once. It's complete just if all of them are, and no data just if all of them are. | Finding its cells is only tested, against a plain model, and so is reading its file. |
-| Each gauge and each catchment has a row with its own total. A lower bound always says `at least`, and only a complete total is a plain number. | Laying out the tables, and printing `seen`, are only tested. |
+| Without `--hide-under`, each gauge and each catchment has a row with its own total. A lower bound always says `at least`, and only a complete total is a plain number. | Laying out the tables, and printing `seen`, are only tested. |
+| `--hide-under` leaves out a row just if its rate, or its complete total, is less than AMOUNT. So one with no data, off the map or with a gap always stays. The rows that stay are unchanged and in order, they and the count add up to all the rows, and a higher AMOUNT brings none back. | Reading AMOUNT, and printing those rows and counts, are only tested. So is that the picture stays the same. |
 | In the bare map of totals, a complete cell is all its band's color. A cell with a gap has that color at its middle, and a dot of no data's touching it. In the usual picture, those pixels of each gauge's cell are the same, however the markers overlap. | That the legend explains the dots is only tested. |
 | A run that's refused saves no picture and prints no table. The table is only printed once the picture is saved. | That an input is never overwritten, and that a crash or a failing disk leaves the old picture or the new one, are only tested. |
 | Saving the picture is the only way that a run changes a file. If a plain file is found there just before the save, it's only saved over if it's empty or begins with `P6` and white space. | A file that another program puts there during the save itself is still replaced. That a new file, an empty one or a picture is accepted is only tested, as are links, folders, pipes and the exit codes. |
@@ -203,7 +204,8 @@ gate, on one small grid. The other clips each cell to each beam, and is tried on
 cells of 1 m to 100 km, far-off corners, and up to three radars of three sweeps each. The whole
 command runs on those scenes too, and its table, bare picture and usual picture are compared with that
 model and with each other. Totals are tried on made-up periods of up to four slots, and compared with
-the sums of what the command prints for each slot alone.
+the sums of what the command prints for each slot alone. `--hide-under` is tried on both, and compared
+with the same run without it.
 
 Some indexes and sums aren't proved to be in range, and are checked at run time, as is that the font
 can draw the legend's title. If such a check failed, the run would stop with exit code 101.

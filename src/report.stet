@@ -26,6 +26,7 @@ pub fn gauge_table(gauges: [Gauge], mosaic: Mosaic, law: RainLaw) -> Table {
   claim every index, gauge in gauges {
     cell = mosaic.cell_at(gauge.place)
     result.rows[index].words == ["{index + 1}", gauge.name, dbz_text(cell), rate_text(cell, law)]
+      and result.rows[index].rain == known_rate(cell, law)
   }
 
   var rows = List<Row>()
@@ -66,6 +67,8 @@ fn rate_text(cell: Cell?, law: RainLaw) -> Text {
 }
 
 fn known_rate(cell: Cell?, law: RainLaw) -> Rain? {
+  claim if cell is some(:seen(dbz)) { result?.units == law.rate(dbz).units } else { result is none }
+
   if cell is some(:seen(dbz)) { Rain.units(law.rate(dbz).units) } else { none }
 }
 
@@ -88,6 +91,7 @@ pub fn gauge_totals(gauges: [Gauge], rainfall: Rainfall) -> Table {
   claim every index, gauge in gauges {
     total = rainfall.total_at(gauge.place)
     result.rows[index].words == ["{index + 1}", gauge.name, depth_text(total), seen_text(total)]
+      and result.rows[index].rain == known_depth(total)
   }
 
   var rows = List<Row>()
@@ -113,6 +117,7 @@ pub fn catchment_totals(catchments: [Catchment], rainfall: Rainfall) -> Table {
   claim every index, catchment in catchments {
     if rainfall.total_over(catchment) returns total {
       result.rows[index].words == [catchment.name, depth_text(total), seen_text(total)]
+        and result.rows[index].rain == known_depth(total)
     }
   }
 
@@ -160,5 +165,7 @@ fn seen_text(total: Total?) -> Text {
 
 // A total that has a gap is only a lower bound, so it can't show that there was little rain.
 fn known_depth(total: Total?) -> Rain? {
+  claim if total is some(:complete(depth)) { result?.units == depth.units } else { result is none }
+
   if total is some(:complete(depth)) { Rain.units(depth.units) } else { none }
 }

@@ -28,11 +28,34 @@ pub fn parse_amount(word: Str) -> Amount? {
 fn Row.is_under(self, amount: Amount) -> Bool { @rain is some(rain) and rain < amount }
 
 fn Table.shown_rows(self, hide_under: Amount?) -> List<Row> {
+  claim if hide_under is none { result == @rows }
+
+  // Just those with less rain go, and the rest are unchanged and in their order.
+  claim if hide_under is some(amount) {
+    result == @rows.filter(row => not (row.rain is some(rain) and rain < amount))
+  }
+
+  // Nobody is led to think that it's quiet where the rain isn't known.
+  claim every row in @rows {
+    if row.rain is none { result.has(row) }
+  }
+
   amount = hide_under else return @rows
   @rows.filter(row => not row.is_under(amount))
 }
 
-fn Table.count_under(self, amount: Amount) -> Int { @rows.count(row => row.is_under(amount)) }
+fn Table.count_under(self, amount: Amount) -> Int {
+  // Each row is either shown or counted.
+  claim result + @shown_rows(amount).size == @rows.size
+
+  @rows.count(row => row.is_under(amount))
+}
+
+pub proof fn higher_amount_brings_no_row_back(table: Table, lower: Amount, higher: Amount) {
+  require lower <= higher
+
+  claim every row in table.shown_rows(higher) { table.shown_rows(lower).has(row) }
+}
 
 fn Table.count_line(self, amount: Amount) -> Text {
   if @rows.is_empty() { return "" }
