@@ -173,43 +173,66 @@ and has to hold at least one. Catchments may overlap, and aren't drawn.
 - Nothing else may write to `--out` while the picture is being saved.
 
 ## What's proved, and what's only tested
-The proofs hold for every input, in a run that doesn't panic or run out of memory.
+The proofs hold for every input, in a run that doesn't panic or run out of memory. They cover the
+steps in the tables below. These jobs around them are only tested:
 
-| Proved | Where the proof stops |
+- **Reading** the options and the files, including that no ray, gauge or catchment is dropped. Only a
+  ray's gates are proved to be read as written.
+- **Joining the steps,** so that the picture and the tables come from the same scans, and from the
+  period, power law, scale and AMOUNT that you gave.
+- **Printing** the summary and the tables, including that each row and count reaches the output, and
+  writing the pixels as a PPM.
+
+### The rain
+| Proved | Only tested |
 |-|-|
-| A cell holds the maximum of the valid gates that were found to cover it, and is no data exactly when none was. Another scan never weakens a cell, and the order of the scans doesn't matter. | Finding which gates cover a cell is only tested. |
-| Every value in the mosaic is that of a valid gate. A ray's gates are the words on its line, in order, and `M` and `B` are never read as values. | The rest of reading the files is only tested, including that every ray is kept. |
-| A stronger echo never gives a lower rain rate. | That the rate is the power law's is only tested. |
-| A sound scale is accepted, its bands are kept sorted, and a rate gets the band with the largest lower bound not above it. | Whether a color looks far enough from no data to be sound is only tested, and so is reading the scale's file. |
-| `--blend` keeps each band's own color at its bound, leaves the first and last bands flat, and doesn't change no data. | The shades in between are only tested, as is that a sound blend is accepted. |
-| Each pixel of the bare map has its own cell's color, with north at the top. Every cell that was seen differs from both shades of no data by at least 64 of 255 in red, green or blue, with `--blend` too. | That the difference is also clear to the eye is only tested, against a model of ordinary color vision. So is writing the pixels as a PPM. |
-| In the usual picture, the middle of each gauge's cell has the color for what the table says, however the markers overlap. The legend covers none of the map. | How the markers and the legend look, that markers stay near their gauges, and that each number is whole and beside its own ring, are only tested. |
-| Without `--hide-under`, each gauge has a row in the table, with the values of the cell that it's in. A cell with no data gets "no data", and never a number. The count of such cells is exact. | Laying out the table and the summary is only tested. |
-| A period is accepted just if it's a whole number of steps and at most 31 days. A time is one of its slots just if it's at the start of one of those steps, and is outside it just if it's before `--from`, or at `--to` or later. | Reading the options is only tested, and so is that each slot's scans are merged together and added once. |
-| Adding a slot adds its rate to each cell that it saw, and changes no other. A cell's total is that sum times the step, rounded once with halves up. It's no data just if no slot saw it, complete just if all did, and otherwise a lower bound. | The counts of slots and cells above the tables are only tested. |
-| A stronger echo in a slot, or one where there was none, never lowers a cell's total, and two slots add up the same in either order. | That's proved a step at a time. That another scan never lowers a whole run's totals, and that order and repeats don't change them, is only tested. |
-| A catchment's total is the mean over the cells that were found in it, each counted once. It's complete just if all of them are, and no data just if all of them are. | Finding its cells is only tested, against a plain model, and so is reading its file. |
-| Without `--hide-under`, each gauge and each catchment has a row with its own total. A lower bound always says `at least`, and only a complete total is a plain number. | Laying out the tables, and printing `seen`, are only tested. |
-| `--hide-under` leaves out a row just if its rate, or its complete total, is less than AMOUNT. So one with no data, off the map or with a gap always stays. The rows that stay are unchanged and in order, they and the count add up to all the rows, and a higher AMOUNT brings none back. | Reading AMOUNT, and printing those rows and counts, are only tested. So is that the picture stays the same. |
-| In the bare map of totals, a complete cell is all its band's color. A cell with a gap has that color at its middle, and a dot of no data's touching it. In the usual picture, those pixels of each gauge's cell are the same, however the markers overlap. | That the legend explains the dots is only tested. |
-| A run that's refused saves no picture and prints no table. The table is only printed once the picture is saved. | That an input is never overwritten, and that a crash or a failing disk leaves the old picture or the new one, are only tested. |
-| Saving the picture is the only way that a run changes a file. If a plain file is found there just before the save, it's only saved over if it's empty or begins with `P6` and white space. | A file that another program puts there during the save itself is still replaced. That a new file, an empty one or a picture is accepted is only tested, as are links, folders, pipes and the exit codes. |
+| A ray's gates are the words on its line, in order. `M` and `B` are never read as values. | |
+| A cell holds the strongest of the valid gates that were found to cover it, and is no data just if there are none. Another scan never weakens a cell, and the scans' order doesn't matter. | Finding which gates cover a cell. |
+| A stronger echo never gives a lower rain rate. | That the rate is the power law's. |
+| A period is accepted just if it's one or more whole steps, and at most 31 days. A time is rightly placed as one of its slots, between two, or outside it. | That a scan is then merged with its slot's others and added once, or else refused or skipped. |
+| A slot adds its rate to each cell that it saw, and to no other. A cell's total is that sum times the step, rounded once with halves up. It's complete if every slot saw the cell, no data if none did, and otherwise a lower bound. | The counts of slots and cells above the totals. |
+| A stronger echo in a slot, or one where there was none, never lowers a cell's total. Two slots add up the same in either order. | That over a whole run, another scan lowers no total, and order and repeats change none. |
+| A catchment's total is the mean of the cells that were found in it, each counted once. It's complete just if they all are, and no data just if they all are. | Finding its cells. |
 
-That the command hands the same mosaic or totals, law and gauges to the picture and the table is only
-tested too. So is that the stripes of no data show on their ground, though that test tries every
-color.
+### The tables
+| Proved | Only tested |
+|-|-|
+| For one slot, each gauge gets a row with its own cell's values. A cell with no data gets "no data", and never a number. The count of such cells is exact. | |
+| For a period, each gauge and catchment gets a row with its own total. A lower bound always says `at least`, and only a complete total is a plain number. | The `seen` column. |
+| `--hide-under` leaves out a row just if its rate, or its complete total, is less than AMOUNT. So a row with no data, off the map or with a gap always stays. | That the picture stays the same. |
+| The rows that stay are unchanged and in order. They and the count add up to all the rows, and a higher AMOUNT brings none back. | |
 
+### The picture
+| Proved | Only tested |
+|-|-|
+| A scale is accepted if it has a band from 0, no two bands with one bound, and no color too like no data. Its bands are kept sorted, and a rate gets the band with the largest lower bound not above it. | Judging whether a color looks too like no data. |
+| `--blend` keeps each band's own color at its bound, leaves the first and last bands flat, and doesn't change no data. | The shades in between, and that `--blend` isn't needlessly refused. |
+| In one slot's `--bare` map, each pixel has its own cell's color, with north at the top. A cell that was seen differs from both shades of no data by at least 64 of 255 in red, green or blue, with `--blend` too. | That the eye can see that difference, and the stripes of no data. The stripes are tried on every color. |
+| In a `--bare` map of totals, a complete cell is all the color that was chosen for its total. A cell with a gap has that color at its middle, and a dot of no data's touching it. A cell that no slot saw is drawn as no data. | That the color chosen for a total is its band's. |
+| However the markers overlap, one spot in each gauge's cell shows what the bare map does there, for the rate or total that's in the table. The legend covers none of the map. | That this spot is the cell's middle, inside the ring, and so shows a gap's dot. That markers stay near their gauges, that each number is whole and beside its own ring, and what the legend says. |
+
+### Your files
+| Proved | Only tested |
+|-|-|
+| A run that's refused for a bad option or input saves no picture and prints no table. The tables are only printed once the picture is saved. | The exit codes, and that a crash or a failing disk leaves the old picture or the new one. |
+| Saving the picture is the only way that a run changes a file. A plain file that's at `--out` just before the save is only replaced if it's empty, or begins with `P6` and white space. | That an input is never overwritten, that a new file, an empty one or a picture is accepted, and what happens with links, folders and pipes. |
+
+A file that another program puts at `--out` during the save itself is still replaced.
+
+### How it's tested
 The tests compare the geometry with two models that share no code with it. One samples points in each
 gate, on one small grid. The other clips each cell to each beam, and is tried on made-up scenes with
 cells of 1 m to 100 km, far-off corners, and up to three radars of three sweeps each. The whole
 command runs on those scenes too, and its table, bare picture and usual picture are compared with that
 model and with each other. Totals are tried on made-up periods of up to four slots, and compared with
 the sums of what the command prints for each slot alone. `--hide-under` is tried on both, and compared
-with the same run without it.
+with the same run without it. A catchment's cells are compared with a plain model, and colors with a
+model of ordinary color vision.
 
 Some indexes and sums aren't proved to be in range, and are checked at run time, as is that the font
 can draw the legend's title. If such a check failed, the run would stop with exit code 101.
 
+## Time and memory
 Three scans with 11 million gates in all take about 4 seconds on a grid of a million cells. One sweep
 on the largest grid takes about 8 seconds and 1.5 GB, and those three scans take about 100 seconds
 there.
