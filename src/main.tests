@@ -7,7 +7,7 @@ import mosaic/echo { Cell, Decibels, Gate }
 import mosaic/grid { Coordinate, Place, Position }
 import mosaic/model { Beam }
 import mosaic/outlines { held_cells, random_outline }
-import mosaic/scenes { Scene, random_radar, random_scene }
+import mosaic/scenes { Scene, raised, random_radar, random_scene }
 import mosaic/total { Millimeters }
 import picture/color { Color }
 import picture/eye { shows_on }
@@ -1414,5 +1414,23 @@ test "a gate is missing just if it's under 10 dBZ and more than 3 km up" with sc
 
     write_file("gauges", gauges)
     expect run_with("--gauges gauges s0 s1 s2 s3 s4") == CommandResult { stdout: expected }
+  })
+}
+
+test "a weak gate that's more than 3 km up gives just what M would give" (seed: u64)
+    with scenarios {
+  Scene { grid, radars } = random_scene(seed)
+  high = radars.map(beams => beams.map(beam => raised(beam)))
+  flagged = high.map(beams => beams.map(beam => beam.without_overshoots()))
+  with_tool(() => {
+    _ = write_gauges(grid, seed +% 1)
+    for period in ["", period_until("07:00", 60)] {
+      options = "--gauges gauges --zoom 4 {period}"
+      printed = run_with("{options}{write_scene(Scene { grid, radars: high })}")
+      picture = read_file_bytes("map")
+      expect printed.exit_code == 0
+      expect run_with("{options}{write_scene(Scene { grid, radars: flagged })}") == printed
+      expect read_file_bytes("map") == picture
+    }
   })
 }

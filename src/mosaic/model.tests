@@ -90,9 +90,23 @@ pub fn Beam.may_cover(self, grid: Grid, position: Position) -> List<Int> {
   @overlapping(grid, position, 0.000_999)
 }
 
+// The beam with `M` for each gate that's under 10 dBZ, and whose middle is more than 3 km up. The
+// nanometer allows for rounding at 30 degrees, and no other gate comes within 100 of them.
+pub fn Beam.without_overshoots(self) -> Beam {
+  var gates = copy @gates
+  for at, gate in @gates {
+    twice_slant = 2 * @sweep.start.units + (2 * at + 1) * @sweep.gate_length.units
+    meters_up = F64(twice_slant) * (90 - F64(@sweep.elevation)).to_radians().cos() / 2
+    if gate is :valid(dbz) and dbz <= 9.99 and meters_up > 3000.000_000_001 { gates[at] = :missing }
+  }
+
+  Beam { ..self, gates }
+}
+
 // The valid values among the gates that `cover` picks from each beam.
 fn echoes(beams: [Beam], cover: fn(Beam) -> List<Int>) -> List<Dbz> {
-  gates = beams.flat_map(beam => cover(beam).map(at => beam.gates[at]))
+  counted = beams.map(beam => beam.without_overshoots())
+  gates = counted.flat_map(beam => cover(beam).map(at => beam.gates[at]))
   gates.filter_map(gate => if gate is :valid(dbz) { dbz } else { none })
 }
 

@@ -1,3 +1,4 @@
+import ./model { Beam }
 import ./scenes { random_scene }
 
 // Cells of 1 km, from -4 to 4 km both ways.
@@ -149,6 +150,21 @@ test "each cell gets just the gates that the model gives it, on any grid" (seed:
           expect near.first <= column < near.end
         }
       }
+    }
+  }
+}
+
+// Gates of a meter have their middles on half meters, and gates of two on whole ones.
+test "weak gates go missing just where the model's do, as a beam climbs through 3 km" {
+  for thousandths in 2..90_000 {
+    elevation = Degrees.units(thousandths)
+    limit = (3000 / F64(elevation).to_radians().sin()).to_int() else panic("the beam climbs")
+    for gate_length in [Length.units(1), Length.units(2)] {
+      sweep = Sweep { ..level, elevation, start: Distance.units(limit - 4), gate_length }
+      gates = List.filled(8, Gate.valid(9.99))
+      expected = Beam { sweep, azimuth: 0, gates }.without_overshoots().gates
+      expect (expected[0], expected[7]) == (:valid(9.99), :missing)
+      expect Ray(sweep, 0, gates).gates == expected
     }
   }
 }

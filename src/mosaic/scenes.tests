@@ -78,6 +78,25 @@ pub fn random_radar(edit rng: Rng, grid: Grid) -> List<Beam> {
   beams
 }
 
+// The beam over about the same ground, but tilted to be 3 km up at the middle of its gates.
+pub fn raised(beam: Beam) -> Beam {
+  Sweep { elevation, start, gate_length, .. } = beam.sweep
+  flat = F64(elevation).to_radians().cos()
+  ground = (F64(start) + F64(gate_length) * F64(beam.gates.size) / 2) * flat
+  tilt = Degrees.units(((3.0).atan2(ground).to_degrees() * 1000).to_int_clamped(1, 89_999))
+  stretch = flat / F64(tilt).to_radians().cos()
+  sweep = Sweep {
+    ..beam.sweep,
+    elevation: tilt,
+    start: Coordinate.units((F64(start.units) * stretch).to_int_clamped(0, 100_000_000)),
+    gate_length: Coordinate.units(
+      (F64(gate_length.units) * stretch).to_int_clamped(1, 100_000_000)
+    ),
+  }
+
+  Beam { ..beam, sweep }
+}
+
 fn random_gate(edit rng: Rng) -> Gate {
   match rng.below(6) {
     0 => :missing
