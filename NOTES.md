@@ -25,13 +25,14 @@
     for byte.
 14. Every gauge and catchment is either shown or counted as under AMOUNT, and never both.
 15. Raising AMOUNT never brings a row back.
+16. A gate under 10 dBZ that's more than 3 km up gives just what `M` would give in its place.
 
 ## Other rules
 - A gate covers each cell that it overlaps, and a gauge reads its cell. So a gauge under a blocked gate
   takes the value of the valid gates that reach its cell.
 - A gate that only touches a cell's edge, or overlaps it by less than a millimeter, doesn't cover it.
 - A gate's distance along the ground is its range times the cosine of the elevation. The Earth's
-  curve is ignored, and sweeps at every elevation count alike.
+  curve is ignored. Apart from rule 16, sweeps at every elevation count alike.
 - Coordinates run from -100,000 to 100,000 km, elevations are between -90° and 90°, and a beam is
   narrower than 180°.
 - One bad file stops the run, and nothing is saved or printed. To go on without that radar, leave its

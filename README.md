@@ -133,6 +133,10 @@ the first gate, the length of a gate, and how many gates each ray has. A ray giv
 middle, clockwise from north, and then its gates from the radar outward. A gate is `M` for missing,
 `B` for blocked, or dBZ from -50 to 100. Dry air is a low value, such as -30.
 
+A high beam may pass over the rain. So a gate that reads under 10 dBZ, and whose middle is more than
+3 km above its radar, counts as missing. Its height is its middle's distance along the beam times the
+sine of the elevation, with the Earth's curve ignored. A gate of 10 dBZ or more counts at any height.
+
 **The grid** gives its southwest corner, the side of a cell in km, and up to 10,000 cells each way:
 
     southwest 0 0
@@ -165,6 +169,8 @@ and has to hold at least one. Catchments may overlap, and aren't drawn.
 ## Limits
 - A gate covers each cell that it overlaps, and a gauge reads its cell, so a gauge under a blocked gate
   takes the value of the valid gates that reach its cell, even if they're dry.
+- An echo that's more than 3 km up counts if it's 10 dBZ or more, though it may be weaker or stronger
+  than the rain below.
 - The check on a scale assumes ordinary color vision, so a color-blind reader may still take a band for
   no data.
 - Markers may hide the cells around a gauge, and `--bare` shows those cells.
@@ -186,7 +192,7 @@ steps in the tables below. These jobs around them are only tested:
 ### The rain
 | Proved | Only tested |
 |-|-|
-| A ray's gates are the words on its line, in order. `M` and `B` are never read as values. | |
+| A ray's gates are the words on its line, in order, except that one under 10 dBZ that was found to be high up is missing. `M` and `B` are never read as values. | Finding which gates are more than 3 km up. |
 | A cell holds the strongest of the valid gates that were found to cover it, and is no data just if there are none. Another scan never weakens a cell, and the scans' order doesn't matter. | Finding which gates cover a cell. |
 | A stronger echo never gives a lower rain rate. | That the rate is the power law's. |
 | A period is accepted just if it's one or more whole steps, and at most 31 days. A time is rightly placed as one of its slots, between two, or outside it. | That a scan is then merged with its slot's others and added once, or else refused or skipped. |

@@ -71,8 +71,9 @@ fn parse_sweep(line: Line, site: Place) -> SweepHeader {
 fn parse_ray(line: Line, header: SweepHeader) -> Ray {
   // No gate is dropped, added or moved along the ray.
   claim if succeeds {
-    result.gates.size == line.words.size - 2
-      and every at, gate in result.gates { parse_gate(line.words[at + 2]) == gate }
+    result.gates.size == line.words.size - 2 and every at, gate in result.gates {
+      parse_gate(line.words[at + 2]) is some(written) and gate == header.sweep.counted(at, written)
+    }
   }
 
   azimuth = Azimuth.of(line.decimal<Degrees>(line.words[1]))

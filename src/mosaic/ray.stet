@@ -4,7 +4,7 @@
 // its far one, measured along the ground. It covers each cell that it overlaps.
 pub module
 
-import ./echo { Gate }
+import ./echo { Dbz, Gate }
 import ./grid { Grid, Coordinate, Length, Place, Position }
 import ./wedge { Extent, Rectangle, Wedge }
 
@@ -21,6 +21,22 @@ pub data Sweep {
   beam_width: BeamWidth,
   start: Distance,
   gate_length: Length,
+}
+
+// A beam that's higher than this may be over the rain, so a weak echo there says nothing of it.
+const highest_dry_meters = 3000.0
+const weakest_high_echo: Dbz = 10
+
+// Whether the middle of the gate at this index is too far above the radar to show that it's dry.
+// Only at 30 degrees can it be exactly at the limit, and that sine doesn't round up.
+pub fn Sweep.is_high(self, index: Size) -> Bool {
+  along_beam = F64(@start.units) + (F64(index) + 0.5) * F64(@gate_length.units)
+  along_beam * F64(@elevation).to_radians().sin() > highest_dry_meters
+}
+
+// What a gate that was measured at this index counts as.
+pub spec fn Sweep.counted(self, index: Size, gate: Gate) -> Gate {
+  if gate is :valid(dbz) and dbz < 10 and @is_high(index) { :missing } else { gate }
 }
 
 pub type Ray {
@@ -43,7 +59,17 @@ const empty = Span { first: 0, end: 0 }
 const margin = 0.001
 
 pub fn Ray.new(sweep: Sweep, azimuth: Azimuth, take gates: List<Gate>) -> Ray {
-  claim result.gates == old gates
+  claim result.gates.size == (old gates).size
+  claim every index, gate in old gates { result.gates[index] == sweep.counted(index, gate) }
+
+  // Air that's high up never passes for dry ground.
+  claim every index, gate in result.gates {
+    if gate is :valid(dbz) and sweep.is_high(index) { dbz >= 10 }
+  }
+
+  for index, edit gate in gates {
+    if gate is :valid(dbz) and dbz < weakest_high_echo and sweep.is_high(index) { gate = :missing }
+  }
 
   foreshortening = F64(sweep.elevation).to_radians().cos()
   Ray {
