@@ -725,6 +725,7 @@ test "a scan outside the period is skipped, and a radar that's down leaves a gap
       stdout: """
         2027-01-07 23:30:00 UTC to 2027-01-08 00:30:00 UTC
         Slots with no scan: 2 of 4
+        Scans outside the period: 2 of 4
         Cells with no data: 0 of 2
         Cells with a gap: 2 of 2
 
@@ -737,14 +738,35 @@ test "a scan outside the period is skipped, and a radar that's down leaves a gap
   })
 }
 
+test "a scan with the wrong zone is counted each time, though its slot has another" with scenarios {
+  expected = """
+    2027-01-07 06:00:00 UTC to 2027-01-07 07:00:00 UTC
+    Slots with no scan: 0 of 1
+    Scans outside the period: 2 of 3
+    Cells with no data: 0 of 1
+    Cells with a gap: 0 of 1
+    Gauges under 5.00 mm: 1 of 1
+
+    """
+  with_tool(() => {
+    write_grid(1, 1)
+    write_file("gauges", "0.5 0.5 Weir\n")
+    write_file("a", row_scan(today("06:00"), "10"))
+    write_file("b", row_scan("2027-01-07T06:00:00+01:00", "50"))
+    expect run_with("--gauges gauges {period_until("07:00", 60)} --hide-under 5 a b b")
+      == CommandResult { stdout: expected }
+  })
+}
+
 test "a period with no scan in it is all no data, and its counts have commas" with scenarios {
   with_three_slots(() => {
     write_grid(1000, 2)
     period = "--from 9999-12-01T00:59:59.5+01:00 --to 9999-12-31T23:59:59.5Z --every 1"
-    expect run_with("{period} 0600") == CommandResult {
+    expect run_with(period + " 0600".repeat(1001)) == CommandResult {
       stdout: """
         9999-11-30 23:59:59.500 UTC to 9999-12-31 23:59:59.500 UTC
         Slots with no scan: 44,640 of 44,640
+        Scans outside the period: 1,001 of 1,001
         Cells with no data: 2,000 of 2,000
         Cells with a gap: 0 of 2,000
 
