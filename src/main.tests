@@ -758,6 +758,34 @@ test "a scan with the wrong zone is counted each time, though its slot has anoth
   })
 }
 
+type ScanHour = Int where 4 <= it <= 10
+type ScanHours = List<ScanHour> where 1 <= it.size <= 12
+
+test "each scan is either merged into its slot or counted as outside" (hours: ScanHours)
+    with scenarios {
+  with_tool(() => {
+    // Each scan sees a cell of its own, whose gauge shows whether it was merged.
+    write_grid(1, hours.size)
+    var gauges = "", names = ""
+    for row, hour in hours {
+      gauges.add("0.5 {row}.5 Weir\n")
+      write_file("s{row}", row_scan(today("{hour.zero_pad(2)}:00"), "23", north: "{row}.5"))
+      names.add(" s{row}")
+    }
+
+    write_file("gauges", gauges)
+    [summary, table] = paragraphs(
+      run_with("--gauges gauges --zoom 2 {period_until("09:00", 60)}{names}")
+    ) else panic("there's a summary and a table")
+    is_merged = table[1..].map(row => row.ends_with("at least 1.00 33%"))
+    expect is_merged == hours.map(hour => 6 <= hour < 9)
+
+    skipped = is_merged.count(merged => not merged)
+    counted = if skipped == 0 { "" } else { "Scans outside the period: {skipped} of {hours.size}" }
+    expect summary[2..summary.size - 2].join("\n") == counted
+  })
+}
+
 test "a period with no scan in it is all no data, and its counts have commas" with scenarios {
   with_three_slots(() => {
     write_grid(1000, 2)
@@ -1037,6 +1065,7 @@ fn Storm.row_end(self, rates: [Int], cells: Int) -> Text {
 fn Storm.expected_lines(self, rates: [List<Int>]) -> List<Text> {
   var lines: List<Text> = [
     "Slots with no scan: {@scans.count(names => names.is_empty())} of {@scans.size}",
+    "Scans outside the period: 2 of {@files().size + 2}",
     "Cells with no data: {rates.count(seen => seen.is_empty())} of {rates.size}",
     "Cells with a gap: {rates.count(seen => 0 < seen.size < @scans.size)} of {rates.size}",
     "",
@@ -1105,7 +1134,8 @@ test "order and repeats change no total, and another scan lowers none" (seed: u6
 
     var rng = random.new(seed), mixed = storm.files() + storm.files().first_items(2)
     rng.shuffle(edit mixed)
-    expect storm.run("--zoom 2 --bare", mixed) == all
+    recounted = "Scans outside the period: 2 of {mixed.size + 2}"
+    expect storm.run("--zoom 2 --bare", mixed) == [all[0], recounted] + all[2..]
     expect read_file_bytes("map") == picture
 
     fewer = storm.run("--zoom 2 --bare", storm.files().filter(name => name != mixed[0]))
