@@ -26,6 +26,8 @@
 14. Every gauge and catchment is either shown or counted as under AMOUNT, and never both.
 15. Raising AMOUNT never brings a row back.
 16. A gate under 10 dBZ that's more than 3 km up gives just what `M` would give in its place.
+17. Every scan that's given to a run that succeeds is either merged into its slot or counted as outside
+    the period.
 
 ## Other rules
 - A gate covers each cell that it overlaps, and a gauge reads its cell. So a gauge under a blocked gate

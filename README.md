@@ -68,8 +68,9 @@ It prints this:
 
 - **The period** is a whole number of steps of 1 to 60 minutes, and at most 31 days. Its times are
   written as in a scan. Each slot stands for the step that it begins, so `--to` isn't one.
-- **Scans** may come in any order. One outside the period is skipped, though it has to be a good file.
-  One that's between two slots is refused.
+- **Scans** may come in any order. One that's between two slots is refused. One outside the period
+  is skipped, though it has to be a good file. If there are any, the summary has a line such as
+  `Scans outside the period: 2 of 3`, which counts a file each time it's given.
 - **A cell's total** is the sum of its rates, times the step in hours. Only the finished figure is
   rounded, to 0.01 with halves up.
 - **A gap** is a slot that didn't see the cell, or had no scan. The total is then a lower bound, marked
@@ -169,6 +170,8 @@ and has to hold at least one. Catchments may overlap, and aren't drawn.
 ## Limits
 - A gate covers each cell that it overlaps, and a gauge reads its cell, so a gauge under a blocked gate
   takes the value of the valid gates that reach its cell, even if they're dry.
+- A total can be complete though one radar's scan is absent, since a slot has seen a cell if any radar
+  did. It may then be far too low, so check the scans' times if any are counted as outside the period.
 - An echo that's more than 3 km up counts if it's 10 dBZ or more, though it may be weaker or stronger
   than the rain below.
 - The check on a scale assumes ordinary color vision, so a color-blind reader may still take a band for
@@ -195,7 +198,7 @@ steps in the tables below. These jobs around them are only tested:
 | A ray's gates are the words on its line, in order, except that one under 10 dBZ that was found to be high up is missing. `M` and `B` are never read as values. | Finding which gates are more than 3 km up. |
 | A cell holds the strongest of the valid gates that were found to cover it, and is no data just if there are none. Another scan never weakens a cell, and the scans' order doesn't matter. | Finding which gates cover a cell. |
 | A stronger echo never gives a lower rain rate. | That the rate is the power law's. |
-| A period is accepted just if it's one or more whole steps, and at most 31 days. A time is rightly placed as one of its slots, between two, or outside it. | That a scan is then merged with its slot's others and added once, or else refused or skipped. |
+| A period is accepted just if it's one or more whole steps, and at most 31 days. A time is rightly placed as one of its slots, between two, or outside it. The scans that are put in slots and those counted as outside add up to all that were given. | That each scan goes to the right one of those or is refused, and that a slot's scans are then merged and added once. |
 | A slot adds its rate to each cell that it saw, and to no other. A cell's total is that sum times the step, rounded once with halves up. It's complete if every slot saw the cell, no data if none did, and otherwise a lower bound. | The counts of slots and cells above the totals. |
 | A stronger echo in a slot, or one where there was none, never lowers a cell's total. Two slots add up the same in either order. | That over a whole run, another scan lowers no total, and order and repeats change none. |
 | A catchment's total is the mean of the cells that were found in it, each counted once. It's complete just if they all are, and no data just if they all are. | Finding its cells. |

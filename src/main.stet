@@ -101,15 +101,26 @@ fn load_scans(files: ScanFiles) -> Scan {
 // Where to get a scan again when its slot's turn comes. A pipe can be read only once.
 type Source = file(file: cli.File, slot: Moment) | held(List<Ray>)
 
+// The scans of each slot that has any, and how many others were outside the period.
+data Grouping { slots: Map<Size, List<Source>>, outside: Size }
+
 // Checks every file, and groups those in the period by their slot. Their rays aren't kept, so that
 // only one slot's are in memory at a time.
-fn group_by_slot(files: ScanFiles, period: Period) -> Map<Size, List<Source>> {
-  var slots = Map<Size, List<Source>>()
+fn group_by_slot(files: ScanFiles, period: Period) -> Grouping {
+  // No scan is dropped without being counted.
+  claim if succeeds {
+    result.slots.values().sum(sources => sources.size) + result.outside == files.size
+  }
+
+  var slots = Map<Size, List<Source>>(), outside = 0
   for file in files {
     scan = load(file, scan_file.parse)
     index = match period.timing(scan.slot) {
       :slot(index) => index
-      :outside => continue
+      :outside => {
+        outside += 1
+        continue
+      }
       :between_slots => fail Failure.bad_input(
         "{file} is for {report.slot_name(scan.slot)}, which is between two of the period's slots"
       )
@@ -120,7 +131,7 @@ fn group_by_slot(files: ScanFiles, period: Period) -> Map<Size, List<Source>> {
     slots.get_or_insert(index, []).push(source)
   }
 
-  slots
+  Grouping { slots, outside }
 }
 
 fn load_rays(source: Source) -> List<Ray> {
@@ -288,7 +299,7 @@ fn add_up_period(options: Options, setup: Setup, period: Period) -> Results {
     []
   }
 
-  slots = group_by_slot(options.scans, period)
+  Grouping { slots, outside } = group_by_slot(options.scans, period)
   check_out_early(options)
   for _, sources in slots {
     rainfall.add_slot(Mosaic(grid, sources.flat_map(source => load_rays(source))))
@@ -303,7 +314,7 @@ fn add_up_period(options: Options, setup: Setup, period: Period) -> Results {
 
   Results {
     picture,
-    summary: report.period_summary(rainfall),
+    summary: report.period_summary(rainfall, outside, options.scans.size),
     tables: [report.gauge_totals(gauges, rainfall), report.catchment_totals(catchments, rainfall)],
   }
 }

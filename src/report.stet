@@ -15,9 +15,8 @@ import ./tables { Rain, Row, Table }
 pub fn slot_name(slot: Moment) -> Text { "{time.date(slot)} {time.time_of_day(slot)} UTC" }
 
 pub fn summary(slot: Moment, mosaic: Mosaic) -> Text {
-  unseen = mosaic.count_no_data().with_commas()
-  all = (mosaic.grid.columns * mosaic.grid.rows).with_commas()
-  "{slot_name(slot)}\nCells with no data: {unseen} of {all}\n"
+  cells = mosaic.grid.columns * mosaic.grid.rows
+  "{slot_name(slot)}\n" + count_line("Cells with no data", mosaic.count_no_data(), cells)
 }
 
 pub fn gauge_table(gauges: [Gauge], mosaic: Mosaic, law: RainLaw) -> Table {
@@ -74,16 +73,21 @@ fn known_rate(cell: Cell?, law: RainLaw) -> Rain? {
 
 pub fn period_name(period: Period) -> Text { "{slot_name(period.from)} to {slot_name(period.to)}" }
 
-pub fn period_summary(rainfall: Rainfall) -> Text {
+pub fn period_summary(rainfall: Rainfall, scans_outside: Size, scans: Size) -> Text {
   slots = rainfall.period.slot_count
-  cells = (rainfall.grid.columns * rainfall.grid.rows).with_commas()
-  """
-    {period_name(rainfall.period)}
-    Slots with no scan: {(slots - rainfall.slots_added).with_commas()} of {slots.with_commas()}
-    Cells with no data: {rainfall.count_no_data().with_commas()} of {cells}
-    Cells with a gap: {rainfall.count_gaps().with_commas()} of {cells}
+  cells = rainfall.grid.columns * rainfall.grid.rows
+  var text = "{period_name(rainfall.period)}\n"
+  text += count_line("Slots with no scan", slots - rainfall.slots_added, slots)
+  if scans_outside > 0 {
+    text += count_line("Scans outside the period", scans_outside, scans)
+  }
 
-    """
+  text += count_line("Cells with no data", rainfall.count_no_data(), cells)
+  text + count_line("Cells with a gap", rainfall.count_gaps(), cells)
+}
+
+fn count_line(label: Str, count: Int, all: Int) -> Text {
+  "{label}: {count.with_commas()} of {all.with_commas()}\n"
 }
 
 pub fn gauge_totals(gauges: [Gauge], rainfall: Rainfall) -> Table {
