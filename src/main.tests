@@ -83,6 +83,40 @@ test "the power law can be changed" with scenarios {
   })
 }
 
+fn given_twice(option: Str) -> CommandResult { refused("{option} was given twice (see --help)") }
+
+test "a second list of gauges is refused, and doesn't replace the first" with scenarios {
+  with_tool(() => {
+    write_file("upper", "1.5 0.5 Weir\n")
+    write_file("lower", "3.5 0.5 Ford\n")
+    expect run_with("--gauges upper --gauges lower --hide-under 5 west east")
+      == given_twice("--gauges")
+    expect read_file_bytes("map") is none
+  })
+}
+
+test "no option takes a value twice, however it's written, but a flag may repeat" with scenarios {
+  with_tool(() => {
+    write_file("catchments", upper_otter)
+    options = "{required} --out map --gauges gauges --catchments catchments --hide-under 5"
+      + " {period_until("07:00", 60)} --zoom 2 -a 300 -b 1.4"
+    for pair in options.words().list().chunks(2) {
+      expect run_command("{options} west {pair.join(" ")}") == given_twice(pair[0])
+    }
+
+    for again in ["-o map", "-omap", "--out=map"] {
+      expect run_with("{again} west") == given_twice("--out")
+    }
+
+    expect read_file_bytes("map") is none
+    once = run_command("{options} --blend --bare west")
+    picture = read_file_bytes("map")
+    expect once.exit_code == 0
+    expect run_command("{options} --blend --bare --blend --bare west") == once
+    expect read_file_bytes("map") == picture
+  })
+}
+
 test "scans from different slots are refused" with scenarios {
   with_tool(() => {
     write_file("old", west_scan("1 1 1 1").replace("06:00", "05:55"))
