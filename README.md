@@ -32,6 +32,9 @@ It prints this. The numbers match the markers on the map, though a crowded marke
 | `--bare` | Draws only the cells, with no legend and no markers. |
 | `--hide-under 5` | Leaves the rows that had less rain out of the tables, as shown below. |
 
+An option that takes a value is refused if it's given twice, even with the same value. `--blend` and
+`--bare` may be repeated.
+
 `--out`, or `-o`, may name a new file, an empty one, `/dev/null`, or a PPM picture, which is a file that
 begins with `P6` and white space. Its name doesn't matter, and a link is judged by the file that it
 leads to. Any other file is left as it was.
