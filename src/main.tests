@@ -982,6 +982,58 @@ test "catchments may overlap and have any shape, and need no gauges" with scenar
   })
 }
 
+test "an outline whose sides cross is refused by name" with scenarios {
+  otter = "26 40, 42 34, 52 46, 48 60, 32 56"
+  brook = "68 36, 100 38, 106 58, 80 64"
+  joined = "{otter}, {brook}"
+  swapped = otter.replace("52 46, 48 60", "48 60, 52 46")
+  with_three_slots(() => {
+    write_grid(120, 90)
+    for corners in [joined, swapped] {
+      write_file("catchments", catchment_text("Upper Otter", corners))
+      expect run_three_slots("--catchments catchments")
+        == refused("catchments:1: Upper Otter has two sides that cross")
+    }
+
+    // Here one of the two is the side from the last corner to the first.
+    write_file("catchments", upper_otter + catchment_text("Tanners Brook", "2 0, 4 0, 2 2, 4 2"))
+    expect run_three_slots("--catchments catchments")
+      == refused("catchments:6: Tanners Brook has two sides that cross")
+    expect read_file_bytes("map") is none
+  })
+}
+
+test "sides may touch or run along each other, and corners may repeat" with scenarios {
+  outlines = [
+    catchment_text("Closed twice", "0 0, 2 0, 2 0, 2 1, 0 1, 0 0"),
+    catchment_text("Two fields", "0 0, 1 0, 1 1, 2 1, 2 2, 1 2, 1 1, 0 1"),
+    catchment_text("Notch", "0 0, 4 0, 4 2, 2 0, 0 2"),
+    catchment_text("Spur", "3 0, 4 0, 4 1, 3 1, 3 0.2, 2 0.2, 3 0.2"),
+  ]
+
+  expected = """
+    2027-01-07 06:00:00 UTC to 2027-01-07 07:00:00 UTC
+    Slots with no scan: 0 of 1
+    Cells with no data: 0 of 8
+    Cells with a gap: 0 of 8
+
+    catchment        mm  seen
+    Closed twice   7.13  100%
+    Two fields     5.77  100%
+    Notch         12.74  100%
+    Spur           1.00  100%
+
+    """
+  with_tool(() => {
+    write_grid(4, 2)
+    write_file("catchments", outlines.join(""))
+    write_file("south", row_scan(today("06:00"), "40 M 30 M 50 M 23"))
+    write_file("north", row_scan(today("06:00"), "23 M -30 M 30 M 40", north: "1.5"))
+    expect run_with("--catchments catchments {period_until("07:00", 60)} south north")
+      == CommandResult { stdout: expected }
+  })
+}
+
 test "catchments need a period, have to be on the grid, and are never saved over" with scenarios {
   with_three_slots(() => {
     write_file("catchments", upper_otter + catchment_text("Lower Otter", "2 0, 4.001 0, 4 1"))
