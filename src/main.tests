@@ -6,7 +6,7 @@ import sim
 import mosaic/echo { Cell, Decibels, Gate }
 import mosaic/grid { Coordinate, Place, Position }
 import mosaic/model { Beam }
-import mosaic/outlines { held_cells, random_outline }
+import mosaic/outlines { held_cells, random_outline, untangled }
 import mosaic/scenes { Scene, raised, random_radar, random_scene }
 import mosaic/total { Millimeters }
 import picture/color { Color }
@@ -1089,7 +1089,7 @@ fn write_storm(seed: u64) -> Storm {
   write_file("after", usual.replace(today("06:00"), slot_time(slot_count, step)))
 
   outlines = List
-    .filled_by(3, _ => random_outline(edit rng, grid))
+    .filled_by(3, _ => untangled(random_outline(edit rng, grid)))
     .filter(corners => not held_cells(corners, grid).is_empty())
   write_file(
     "catchments",

@@ -19,6 +19,7 @@ pub type Catchment { pub readonly name: Text, pub readonly grid: Grid, edges: Li
 pub table CatchmentError | message: Str {
   too_few_corners        | "has fewer than three corners"
   beyond_grid            | "has a corner beyond the grid's edges"
+  sides_cross            | "has two sides that cross"
   no_cell                | "holds no cell's middle"
 }
 

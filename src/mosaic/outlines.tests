@@ -1,5 +1,5 @@
-// A slow model of which cells a catchment holds, written from the ticket, and outlines to try it
-// on. It must call nothing in catchment.stet, or it would share its slips.
+// A slow model of which outlines cross and which cells they hold, written from the tickets, and
+// outlines to try it on. It must call nothing in catchment.stet, or it would share its slips.
 import random { Rng }
 import ./grid { Coordinate, Grid, Place, Position }
 
@@ -33,6 +33,40 @@ pub fn held_cells(corners: [Place], grid: Grid) -> List<Position> {
       row: at / grid.columns,
     })
     .filter(cell => holds(corners, grid, cell))
+}
+
+// Solves each pair of sides for the one point where their lines meet, as a share of each's length.
+pub fn has_crossing(corners: [Place]) -> Bool {
+  for at in 0..corners.size {
+    (ax, ay) = offset(corners[at], corners[(at + 1) % corners.size])
+    for other in 0..at {
+      (bx, by) = offset(corners[other], corners[other + 1])
+      (x, y) = offset(corners[at], corners[other])
+      whole = ax * by - ay * bx
+      shares = [x * by - y * bx, x * ay - y * ax]
+      if shares.all(share => 0 < share < whole or whole < share < 0) { return true }
+    }
+  }
+
+  false
+}
+
+fn offset(from: Place, to: Place) -> (Int, Int) {
+  (to.east.units - from.east.units, to.north.units - from.north.units)
+}
+
+// Puts each corner in the first place where it makes no crossing, or leaves it out if there's none.
+pub fn untangled(corners: [Place]) -> List<Place> {
+  var kept = List<Place>()
+  for corner in corners {
+    for at in 0..=kept.size {
+      kept.insert(at, corner)
+      if not has_crossing(kept) { break }
+      _ = kept.remove(at)
+    }
+  }
+
+  kept
 }
 
 // Three to nine corners on the grid, which may cross and repeat. Most outlines keep to the cells'
