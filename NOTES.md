@@ -84,8 +84,9 @@
   its slot has changed by then. A scan from a pipe can't be read again, so it's held in memory.
 - In a catchment's mean, a cell that was never seen counts as 0, which is why it's a lower bound.
 - `seen` is 100% only for a complete total, but may be 0% for a lower bound.
-- A catchment's last corner is joined to its first. Corners may repeat, an outline may cross itself,
-  and two catchments may have the same name.
+- Two catchments may have the same name.
+- An outline that passes through itself at one of its own corners is accepted, unless two other sides
+  cross there.
 - The dots of a gap have the color of no data's ground. One of them touches the cell's middle pixel,
   so it shows inside a gauge's ring.
 - `--hide-under` leaves out a row just if its rate, or its complete total, is less than AMOUNT as

@@ -164,6 +164,10 @@ One band has to start at 0. A scale is refused if a band could be mistaken for n
 edges. A catchment holds each cell whose middle is on its outline, or inside it by the even-odd rule,
 and has to hold at least one. Catchments may overlap, and aren't drawn.
 
+The last corner is joined to the first. An outline is refused if two of its sides cross, which is to
+meet at just one point that's an end of neither. Sides may touch or run along each other, and corners
+may repeat.
+
     catchment Tanners Brook
     corner 68 36
     corner 100 38
@@ -182,6 +186,8 @@ and has to hold at least one. Catchments may overlap, and aren't drawn.
 - Markers may hide the cells around a gauge, and `--bare` shows those cells.
 - The grid, the scale, the gauges and the catchments have no `end` line, so one that's cut short may be
   accepted.
+- A slip in an outline, such as a wrong corner or a lost `catchment` line, isn't noticed if it makes no
+  crossing.
 - Nothing else may write to `--out` while the picture is being saved.
 
 ## What's proved, and what's only tested
@@ -204,7 +210,7 @@ steps in the tables below. These jobs around them are only tested:
 | A period is accepted just if it's one or more whole steps, and at most 31 days. A time is rightly placed as one of its slots, between two, or outside it. The scans that are put in slots and those counted as outside add up to all that were given. | That each scan goes to the right one of those or is refused, and that a slot's scans are then merged and added once. |
 | A slot adds its rate to each cell that it saw, and to no other. A cell's total is that sum times the step, rounded once with halves up. It's complete if every slot saw the cell, no data if none did, and otherwise a lower bound. | The counts of slots and cells above the totals. |
 | A stronger echo in a slot, or one where there was none, never lowers a cell's total. Two slots add up the same in either order. | That over a whole run, another scan lowers no total, and order and repeats change none. |
-| A catchment's total is the mean of the cells that were found in it, each counted once. It's complete just if they all are, and no data just if they all are. | Finding its cells. |
+| A catchment's total is the mean of the cells that were found in it, each counted once. It's complete just if they all are, and no data just if they all are. | Finding its cells, and whether its sides cross. |
 
 ### The tables
 | Proved | Only tested |
@@ -238,8 +244,8 @@ cells of 1 m to 100 km, far-off corners, and up to three radars of three sweeps 
 command runs on those scenes too, and its table, bare picture and usual picture are compared with that
 model and with each other. Totals are tried on made-up periods of up to four slots, and compared with
 the sums of what the command prints for each slot alone. `--hide-under` is tried on both, and compared
-with the same run without it. A catchment's cells are compared with a plain model, and colors with a
-model of ordinary color vision.
+with the same run without it. A catchment's cells, and whether its sides cross, are compared with a
+plain model, and colors with a model of ordinary color vision.
 
 Some indexes and sums aren't proved to be in range, and are checked at run time, as is that the font
 can draw the legend's title. If such a check failed, the run would stop with exit code 101.

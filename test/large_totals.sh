@@ -14,7 +14,7 @@ expect_line() {
 printf '299 299 Far\n' > gauges
 
 # The largest grid, with one slot of three missing. One catchment is the whole grid, and
-# the other is a comb of 10,000 corners, whose every edge crosses every row.
+# the other is a comb of 10,000 corners, whose every tooth crosses every row.
 for hour in 06 07; do
   awk -v hour=$hour 'BEGIN {
     for (i = 0; i < 1000; i++) gates = gates " 30"
@@ -28,7 +28,8 @@ printf 'southwest 0 0\ncell 0.06\ncolumns 5000\nrows 5000\n' > grid
 printf 'catchment All\ncorner 0 0\ncorner 300 0\ncorner 300 300\ncorner 0 300\n' > catchments
 awk 'BEGIN {
   print "catchment Comb"
-  for (i = 0; i < 10000; i++) printf "corner %.2f %d\n", i * 0.03, i % 2 * 300
+  for (i = 0; i < 10000; i++) printf "corner %.3f %d\n", i * 0.03 + 0.015, i % 2 * 300
+  print "corner 299.985 0"
 }' >> catchments
 totals --grid grid --from 2027-01-07T06:00:00Z --to 2027-01-07T09:00:00Z --every 60 ./*.scan
 expect_line 'a gap: 25,000,000 of 25,000,000$'
@@ -57,3 +58,28 @@ expect_line '^Gauges under 2031.13 mm: 100,000 of 100,001$'
 expect_line '^Catchments under 2031.13 mm: 2 of 2$'
 expect_line '^100001  Sea  *off the map  *-$'
 [ "$(wc -l < table)" -eq 9 ]
+
+# Outlines of 100,000 corners: a ragged ring, and a comb whose teeth are all side by side.
+printf '299 299 Far\n' > gauges
+printf 'southwest 0 0\ncell 1\ncolumns 300\nrows 300\n' > grid
+awk 'BEGIN {
+  print "catchment Ring"
+  for (i = 0; i < 100000; i++) {
+    angle = i * 6.283185307 / 100000
+    radius = 140 + 5 * sin(i / 100) + i % 7 / 100
+    printf "corner %.3f %.3f\n", 150 + radius * sin(angle), 150 + radius * cos(angle)
+  }
+  print "catchment Comb"
+  for (i = 0; i < 100000; i++) printf "corner %.3f %d\n", i * 0.003, i % 2 * 300
+  print "corner 299.997 0"
+}' > catchments
+hour="--grid grid --from 2027-01-07T06:00:00Z --to 2027-01-07T07:00:00Z --every 60 06.scan"
+totals $hour
+for name in Ring Comb; do expect_line "$name  *2.73  100%$"; done
+
+# One more corner takes the comb's last side across its teeth.
+echo 'corner 300 1' >> catchments
+status=0
+totals $hour 2> error || status=$?
+[ "$status" -eq 2 ]
+grep -qx 'radar-mosaic: catchments:100002: Comb has two sides that cross' error
