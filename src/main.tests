@@ -157,6 +157,29 @@ test "one bad file of any kind leaves the earlier picture, and prints no table" 
   })
 }
 
+test "a word processor's line break loses no gauge, and ends a comment" with scenarios {
+  gauges = "# east north name\u{b}0.5 0.5 Weir\u{2028}1.5 0.5 Ford\u{2029}2.5 0.5 Farm\u{c}"
+    + "3.5 0.5 Mill\u{85}0.5 0.5 Lock\n"
+  scan = row_scan(today("06:00"), "40 M 30 M 50 M 23").replace("ray", "# the only ray\u{2028}ray")
+  expected = """
+    2027-01-07 06:00:00 UTC
+    Cells with no data: 0 of 4
+
+    #  gauge    dBZ   mm/h
+    1  Weir   40.00  11.53
+    2  Ford   30.00   2.73
+    3  Farm   50.00  48.62
+    4  Mill   23.00   1.00
+    5  Lock   40.00  11.53
+
+    """
+  with_tool(() => {
+    write_file("gauges", gauges)
+    write_file("a", scan)
+    expect run_with("--gauges gauges a") == CommandResult { stdout: expected }
+  })
+}
+
 test "a bare picture has a pixel for each cell" with scenarios {
   pixels: List<u8> = [0, 0, 255, 255, 0, 0, 48, 48, 48, 255, 255, 255]
   with_tool(() => {
