@@ -180,6 +180,25 @@ test "a word processor's line break loses no gauge, and ends a comment" with sce
   })
 }
 
+test "every kind of file reads and numbers its lines alike, however they end" with scenarios {
+  ending = each("\r\n", "\r", "\u{b}", "\u{c}", "\u{85}", "\u{2028}", "\u{2029}")
+  arguments = "--gauges gauges --catchments catchments --zoom 2 {period_until("07:00", 60)} west"
+  with_tool(() => {
+    write_file("catchments", upper_otter)
+    usual = run_with(arguments)
+    picture = read_file_bytes("map")
+    expect usual.exit_code == 0
+    for name in ["grid", "scale", "gauges", "catchments", "west"] {
+      text = "# A comment\n\n" + (read_file(name) else panic("it was written"))
+      write_file(name, text.replace("\n\n", "\n\nnonsense\n").replace("\n", ending))
+      expect run_with(arguments).stderr.starts_with("radar-mosaic: {name}:3: expected ")
+
+      write_file(name, text.replace("\n", ending))
+      expect run_with(arguments) == usual and read_file_bytes("map") == picture
+    }
+  })
+}
+
 test "a bare picture has a pixel for each cell" with scenarios {
   pixels: List<u8> = [0, 0, 255, 255, 0, 0, 48, 48, 48, 255, 255, 255]
   with_tool(() => {

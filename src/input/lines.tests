@@ -1,7 +1,12 @@
-table Ending | text: Str {
-  unix       | "\n"
-  windows    | "\r\n"
-  old_mac    | "\r"
+table Ending          | text: Str {
+  unix                | "\n"
+  windows             | "\r\n"
+  old_mac             | "\r"
+  vertical_tab        | "\u{b}"
+  form_feed           | "\u{c}"
+  next_line           | "\u{85}"
+  line_separator      | "\u{2028}"
+  paragraph_separator | "\u{2029}"
 }
 
 table Content | text: Str     | is_skipped: Bool {
@@ -21,4 +26,13 @@ test "each line is passed on with its number, however the lines end" (
 
   each_line(text, line => found.push("{line.number}: {line.words.join(" ")}"))
   expect found == expected
+}
+
+test "just those characters end a line" {
+  for code in 0..=0x10ffff {
+    character = Char.of(u32(code)) else continue
+    var count = 0
+    each_line("a{character}b", _ => count += 1)
+    expect count == if code is 10..=13 | 0x85 | 0x2028 | 0x2029 { 2 } else { 1 }
+  }
 }
