@@ -40,7 +40,6 @@
 - One bad file stops the run, and nothing is saved or printed. To go on without that radar, leave its
   file out.
 - The files' formats are those in README.md.
-- A line of any file may end with LF, CR LF or CR.
 - A scan with no `end` line is refused, since it may have been cut short. One with no sweeps, from a
   radar that's down, is accepted.
 - The grid, the scale, the gauges and the catchments have no `end` line, so one that's cut short may be

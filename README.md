@@ -121,7 +121,8 @@ It prints this:
 ## The files
 All are text. Blank lines, and lines that start with `#`, are skipped. A place is km east and km north
 of any origin that you choose, on a flat map. Distances and angles may have up to 3 decimals, and dBZ
-and rain rates up to 2.
+and rain rates up to 2. A line ends at LF, CR LF, CR, a vertical tab, a form feed, U+0085, U+2028 or
+U+2029, and the line numbers in messages count them all.
 
 **A scan** is one radar's sweeps, each followed by its rays:
 

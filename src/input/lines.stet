@@ -8,9 +8,16 @@ pub data BadInput { line: Int?, message: Text }
 
 internal data Line { number: Int, words: List<Str> }
 
-// Passes on each line that isn't blank, and doesn't start with #. It may end with LF, CR LF or CR.
+// What Unicode ends a line with, besides LF and CR LF. Word processors use some of them.
+const other_endings = ["\r", "\u{b}", "\u{c}", "\u{85}", "\u{2028}", "\u{2029}"]
+
+// Passes on each line that isn't blank, and doesn't start with #.
 internal fn each_line(text: Str, handle: fn(Line) fails BadInput) fails BadInput {
-  lines = text.trim_prefix("\u{feff}").lines().flat_map(line => line.split('\r').list())
+  var lines = text.trim_prefix("\u{feff}").lines()
+  for ending in other_endings {
+    if text.contains(ending) { lines = lines.flat_map(line => line.split_text(ending)) }
+  }
+
   for index, line in lines {
     if line.is_blank() or line.trim_start().starts_with("#") { continue }
     handle(Line { number: index + 1, words: line.words().list() })
