@@ -1,10 +1,7 @@
 # Notes
 
 ## Open questions
-- **Should `--hide-under` keep a row whose rain isn't fully known?** The ticket doesn't say. A row that
-  reads `no data`, `off the map` or `at least` may have had any amount, and counting it as under AMOUNT
-  would pass it for dry, against rules 1, 3 and 11. So it's always shown. While a slot has no scan,
-  every total has a gap, and nothing is left out.
+None.
 
 ## Rules that must always hold
 1. A missing or blocked gate never changes a cell, and is never taken for zero rain.
@@ -28,6 +25,7 @@
 16. A gate under 10 dBZ that's more than 3 km up gives just what `M` would give in its place.
 17. Every scan that's given to a run that succeeds is either merged into its slot or counted as outside
     the period.
+18. `--hide-under` never leaves out a row that reads `no data`, `off the map` or `at least`.
 
 ## Other rules
 - A gate covers each cell that it overlaps, and a gauge reads its cell. So a gauge under a blocked gate

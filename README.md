@@ -74,8 +74,8 @@ It prints this:
 - **Scans** may come in any order. One that's between two slots is refused. One outside the period
   is skipped, though it has to be a good file. If there are any, the summary has a line such as
   `Scans outside the period: 2 of 3`, which counts a file each time it's given.
-- **A cell's total** is the sum of its rates, times the step in hours. Only the finished figure is
-  rounded, to 0.01 with halves up.
+- **A cell's total** is the sum of its rates, times the step in hours. Each rate is to 0.01 mm/h, as
+  it's printed for one slot. After that only the finished figure is rounded, to 0.01 with halves up.
 - **A gap** is a slot that didn't see the cell, or had no scan. The total is then a lower bound, marked
   `at least`. A cell that no slot saw has no data.
 - **A catchment's total** is the mean of all its cells' unrounded totals. It's a lower bound if any of
@@ -243,7 +243,8 @@ The tests compare the geometry with two models that share no code with it. One s
 gate, on one small grid. The other clips each cell to each beam, and is tried on made-up scenes with
 cells of 1 m to 100 km, far-off corners, and up to three radars of three sweeps each. The whole
 command runs on those scenes too, and its table, bare picture and usual picture are compared with that
-model and with each other. Totals are tried on made-up periods of up to four slots, and compared with
+model and with each other. The scenes are also tilted to climb through 3 km, and compared with the same
+scans with `M` written in. Totals are tried on made-up periods of up to four slots, and compared with
 the sums of what the command prints for each slot alone. `--hide-under` is tried on both, and compared
 with the same run without it. A catchment's cells, and whether its sides cross, are compared with a
 plain model, and colors with a model of ordinary color vision.
