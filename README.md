@@ -24,10 +24,13 @@ It prints this. The numbers match the markers on the map, though a crowded marke
     5  Ridge Farm          -      no data
     6  Estuary             -  off the map
 
+The scans all have to be for the same slot. One bad file stops the run, so to go on without that radar,
+leave its file out.
+
 | Option | What it does |
 |-|-|
 | `-a 300 -b 1.4` | Sets the power law Z = a R^b. The default is Marshall and Palmer's 200 and 1.6. |
-| `--blend` | Shades each band toward the next one's color. |
+| `--blend` | Shades each band toward the next one's color. Without it, the bands are flat. |
 | `--zoom 4` | Sets how many pixels wide a cell is. The default is as many as fit in 800, or else 1. |
 | `--bare` | Draws only the cells, with no legend and no markers. |
 | `--hide-under 5` | Leaves the rows that had less rain out of the tables, as shown below. |
@@ -136,7 +139,9 @@ U+2029, and the line numbers in messages count them all.
 A sweep gives its elevation and its beam's width in degrees, the km along the beam to the near edge of
 the first gate, the length of a gate, and how many gates each ray has. A ray gives the azimuth of its
 middle, clockwise from north, and then its gates from the radar outward. A gate is `M` for missing,
-`B` for blocked, or dBZ from -50 to 100. Dry air is a low value, such as -30.
+`B` for blocked, or dBZ from -50 to 100. Dry air is a low value, such as -30. Anything else, such as
+-999, is refused. So is a scan with no `end` line, since it may have been cut short. A radar that's down
+may send a scan with no sweeps.
 
 A high beam may pass over the rain. So a gate that reads under 10 dBZ, and whose middle is more than
 3 km above its radar, counts as missing. Its height is its middle's distance along the beam times the
@@ -150,7 +155,8 @@ sine of the elevation, with the Earth's curve ignored. A gate of 10 dBZ or more 
     rows 180
 
 **The scale** gives the color of no data, and each band's lower bound in mm/h and color, in any order.
-One band has to start at 0. A scale is refused if a band could be mistaken for no data.
+One band has to start at 0, and no two may have the same bound. A scale is refused if a band could be
+mistaken for no data.
 
     no-data #2b2b2e
     from 0 #f6f3ea
@@ -186,10 +192,12 @@ may repeat.
   no data.
 - Markers may hide the cells around a gauge, and `--bare` shows those cells.
 - The grid, the scale, the gauges and the catchments have no `end` line, so one that's cut short may be
-  accepted.
+  accepted. A catchment that's cut after its third corner then has the wrong outline.
 - A slip in an outline, such as a wrong corner or a lost `catchment` line, isn't noticed if it makes no
   crossing.
 - Nothing else may write to `--out` while the picture is being saved.
+- If you send the printed tables to the same file as `--out`, as in `-o map.ppm > map.ppm`, they're lost
+  with no warning, and the file holds only the picture.
 
 ## What's proved, and what's only tested
 The proofs hold for every input, in a run that doesn't panic or run out of memory. They cover the
@@ -264,4 +272,4 @@ under a second more for each further slot of one sweep.
 
 ## The code
 src/input reads the files, src/mosaic does the math, and src/picture paints. None of them can touch a
-file: only src/main.stet does. NOTES.md has the open questions and the finer rules.
+file: only src/main.stet does. NOTES.md has the rules that must always hold, and the finer ones.
