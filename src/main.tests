@@ -16,28 +16,41 @@ import server/scenarios {
   run_command, write_file,
 }
 
-// The map is one row of four cells, with a radar at each end that looks along it.
-const grid_text = "southwest 0 0\ncell 1\ncolumns 4\nrows 1\n"
 const scale_text = "no-data #303030\nfrom 0 #ffffff\nfrom 0.5 #0000ff\nfrom 10 #ff0000\n"
 const gauges_text = "0.5 0.5 Dam\n1.5 0.5 Mill Weir\n2.5 0.5 Gorge\n3.5 0.5 Ford\n9 9 Coast\n"
 const earlier_picture = "P6\n1 1\n255\nrgb"
 
-fn scan_text(east: Int, azimuth: Int, gates: Str) -> Text {
+fn today(clock: Str) -> Text { "2027-01-07T{clock}:00Z" }
+
+// A scan of one level ray. `shape` gives its sweep's beam, start and length.
+fn scan_text(slot: Str, site: Str, shape: Str, azimuth: Int, gates: Str) -> Text {
   """
-    slot 2027-01-07T06:00:00Z
-    site {east} 0.5
-    sweep elevation 0 beam 0.001 start 0 length 1 gates 4
+    slot {slot}
+    site {site}
+    sweep elevation 0 {shape} gates {gates.words().count()}
     ray {azimuth} {gates}
     end
     """
 }
 
-fn west_scan(gates: Str) -> Text { scan_text(0, 90, gates) }
-fn east_scan(gates: Str) -> Text { scan_text(4, 270, gates) }
+// The beam is so narrow that each gate covers just one cell.
+const gate_per_cell = "beam 0.001 start 0 length 1"
 
+fn west_scan(gates: Str) -> Text { scan_text(today("06:00"), "0 0.5", gate_per_cell, 90, gates) }
+
+fn east_scan(gates: Str) -> Text {
+  scan_text(today("06:00"), "4 0.5", gate_per_cell, 270, gates)
+}
+
+// A scan of the row of cells at `north`. The gates at even positions each cover just one cell.
+fn row_scan(slot: Str, gates: Str, north: Str = "0.5") -> Text {
+  scan_text(slot, "0 {north}", "beam 1 start 0.25 length 0.5", 90, gates)
+}
+
+// The map is one row of four cells, with a radar at each end that looks along it.
 fn with_tool(scene: fn()) {
   scenarios.run(main, autostart: false, () => {
-    write_file("grid", grid_text)
+    write_grid(4, 1)
     write_file("scale", scale_text)
     write_file("gauges", gauges_text)
     write_file("west", west_scan("20 30 B B"))
@@ -135,7 +148,7 @@ test "slots are compared as times, however they're written" with scenarios {
 
 test "a bad file is named, with its line" with scenarios {
   with_tool(() => {
-    write_file("short", west_scan("1 1 1"))
+    write_file("short", west_scan("1 1 1 1").replace("1 1 1 1", "1 1 1"))
     write_file("empty", "")
     expect run_with("west short") == refused("short:4: expected 4 gates, but found 3")
     expect run_with("empty")
@@ -261,17 +274,11 @@ test "a list of gauges that the run doesn't read is kept" with scenarios {
   })
 }
 
-// Two cells, each with its own radar and gauge.
+// Two cells, each with a gauge. The test writes their scans.
 fn with_weir_and_ford(scene: fn()) {
   with_tool(() => {
-    write_file("grid", "southwest 0 0\ncell 1\ncolumns 2\nrows 1\n")
-    write_file("scale", "no-data #2b2b2e\nfrom 0 #f6f3ea\nfrom 10 #f7dc3c\n")
+    write_grid(2, 1)
     write_file("gauges", "0.5 0.5 Weir\n1.5 0.5 Ford\n")
-    for (name, east, dbz) in [("a.scan", 0.5, 40), ("b.scan", 1.5, 23)] {
-      sweep = "sweep elevation 0 beam 1 start 0 length 0.25 gates 1"
-      write_file(name, "slot 2027-01-07T06:00:00Z\nsite {east} 0.5\n{sweep}\nray 0 {dbz}\nend\n")
-    }
-
     scene()
   })
 }
@@ -287,6 +294,9 @@ fn weir_and_ford_table(gaps: Int, rows: [Str]) -> CommandResult {
 
 test "a run replaces the last one's picture, or an empty file, but not a note" with scenarios {
   with_weir_and_ford(() => {
+    shape = "beam 1 start 0 length 0.25"
+    write_file("a.scan", scan_text(today("06:00"), "0.5 0.5", shape, 0, "40"))
+    write_file("b.scan", scan_text(today("06:00"), "1.5 0.5", shape, 0, "23"))
     expect run_to("latest", "a.scan b.scan") == weir_and_ford_table(0, [
       "#  gauge    dBZ   mm/h",
       "1  Weir   40.00  11.53",
@@ -705,14 +715,6 @@ test "markers have the table's numbers, and the legend has its slot" with scenar
 
 // The tests from here on are of totals over a period.
 
-// A scan of the row of cells at `north`. The gates at even positions each cover just one cell.
-fn row_scan(slot: Str, gates: Str, north: Str = "0.5") -> Text {
-  sweep = "sweep elevation 0 beam 1 start 0.25 length 0.5 gates {gates.words().count()}"
-  "slot {slot}\nsite 0 {north}\n{sweep}\nray 90 {gates}\nend\n"
-}
-
-fn today(clock: Str) -> Text { "2027-01-07T{clock}:00Z" }
-
 fn period_until(clock: Str, step: Int) -> Text {
   "--from {today("06:00")} --to {today(clock)} --every {step}"
 }
@@ -764,9 +766,7 @@ test "the totals tell complete, a gap, no data and off the map apart" with scena
 }
 
 test "each slot is merged first, whatever the scans' order, and with one repeated" with scenarios {
-  with_three_slots(() => {
-    write_grid(2, 1)
-    write_file("gauges", "0.5 0.5 Weir\n1.5 0.5 Ford\n")
+  with_weir_and_ford(() => {
     write_file("a1", row_scan(today("06:00"), "40 M B"))
     write_file("b1", row_scan(today("06:00"), "30 M -30"))
     write_file("a2", row_scan(today("06:30"), "23 M -30"))
@@ -789,9 +789,7 @@ test "each slot is merged first, whatever the scans' order, and with one repeate
 }
 
 test "a scan outside the period is skipped, and a radar that's down leaves a gap" with scenarios {
-  with_three_slots(() => {
-    write_grid(2, 1)
-    write_file("gauges", "0.5 0.5 Weir\n1.5 0.5 Ford\n")
+  with_weir_and_ford(() => {
     write_file("early", row_scan(today("23:22"), "60 M 60"))
     write_file("2345", row_scan("2027-01-08T00:45:00+01:00", "40 M -30"))
     write_file("down", "slot 2027-01-08T00:00:00Z\nsite 0 0.5\nend\n")
@@ -863,10 +861,10 @@ test "each scan is either merged into its slot or counted as outside" (hours: Sc
 }
 
 test "a period with no scan in it is all no data, and its counts have commas" with scenarios {
-  with_three_slots(() => {
+  with_tool(() => {
     write_grid(1000, 2)
     period = "--from 9999-12-01T00:59:59.5+01:00 --to 9999-12-31T23:59:59.5Z --every 1"
-    expect run_with(period + " 0600".repeat(1001)) == CommandResult {
+    expect run_with(period + " west".repeat(1001)) == CommandResult {
       stdout: """
         9999-11-30 23:59:59.500 UTC to 9999-12-31 23:59:59.500 UTC
         Slots with no scan: 44,640 of 44,640
@@ -964,9 +962,7 @@ test "the catchments' table follows the gauges', and they aren't drawn" with sce
 }
 
 test "a catchment's total is the mean of unrounded totals" with scenarios {
-  with_three_slots(() => {
-    write_grid(2, 1)
-    write_file("gauges", "0.5 0.5 Weir\n1.5 0.5 Ford\n")
+  with_weir_and_ford(() => {
     write_file("catchments", catchment_text("Both", "0 0, 2 0, 2 1, 0 1"))
     write_file("0", row_scan(today("06:00"), "23 M 3.5"))
     write_file("1", row_scan(today("06:05"), "23 M -30"))
@@ -992,7 +988,7 @@ test "a catchment's total is the mean of unrounded totals" with scenarios {
 }
 
 test "catchments may overlap and have any shape, and need no gauges" with scenarios {
-  with_three_slots(() => {
+  with_tool(() => {
     write_grid(3, 2)
     write_file(
       "catchments",
