@@ -63,6 +63,18 @@ const required = "--grid grid --scale scale"
 
 fn run_with(arguments: Str) -> CommandResult { run_command("{required} -o map {arguments}") }
 
+fn printed(lines: [Str]) -> CommandResult { CommandResult { stdout: lines.join("\n") + "\n" } }
+
+// The summary and then each table, as lines with their padding taken out.
+fn paragraphs(outcome: CommandResult) -> List<List<Text>> {
+  expect outcome.exit_code == 0
+  outcome.stdout.split_text("\n\n")
+    .map(part => part.lines().map(line => line.words().list().join(" ")))
+}
+
+// The lines of those paragraphs that follow the summary.
+fn table_lines(parts: [List<Text>]) -> List<Text> { parts[1..].flat_map(table => copy table) }
+
 fn refused(message: Str) -> CommandResult {
   CommandResult { exit_code: 2, stderr: "radar-mosaic: {message}\n" }
 }
@@ -287,24 +299,25 @@ fn run_to(out: Str, scans: Str) -> CommandResult {
   run_command("{required} --gauges gauges -o {out} {scans}")
 }
 
-fn weir_and_ford_table(gaps: Int, rows: [Str]) -> CommandResult {
-  summary = "2027-01-07 06:00:00 UTC\nCells with no data: {gaps} of 2"
-  CommandResult { stdout: "{summary}\n\n{rows.join("\n")}\n" }
-}
-
 test "a run replaces the last one's picture, or an empty file, but not a note" with scenarios {
   with_weir_and_ford(() => {
     shape = "beam 1 start 0 length 0.25"
     write_file("a.scan", scan_text(today("06:00"), "0.5 0.5", shape, 0, "40"))
     write_file("b.scan", scan_text(today("06:00"), "1.5 0.5", shape, 0, "23"))
-    expect run_to("latest", "a.scan b.scan") == weir_and_ford_table(0, [
+    expect run_to("latest", "a.scan b.scan") == printed([
+      "2027-01-07 06:00:00 UTC",
+      "Cells with no data: 0 of 2",
+      "",
       "#  gauge    dBZ   mm/h",
       "1  Weir   40.00  11.53",
       "2  Ford   23.00   1.00",
     ])
 
     first = read_file_bytes("latest")
-    expect run_to("latest", "b.scan") == weir_and_ford_table(1, [
+    expect run_to("latest", "b.scan") == printed([
+      "2027-01-07 06:00:00 UTC",
+      "Cells with no data: 1 of 2",
+      "",
       "#  gauge    dBZ     mm/h",
       "1  Weir       -  no data",
       "2  Ford   23.00     1.00",
@@ -312,7 +325,10 @@ test "a run replaces the last one's picture, or an empty file, but not a note" w
     expect read_file_bytes("latest") != first
 
     write_file("empty.ppm", "")
-    expect run_to("empty.ppm", "a.scan") == weir_and_ford_table(1, [
+    expect run_to("empty.ppm", "a.scan") == printed([
+      "2027-01-07 06:00:00 UTC",
+      "Cells with no data: 1 of 2",
+      "",
       "#  gauge    dBZ     mm/h",
       "1  Weir   40.00    11.53",
       "2  Ford       -  no data",
@@ -552,7 +568,7 @@ fn check_scene(scene: Scene, seed: u64, zoom: Int, options: Str) {
   arguments = "--gauges gauges {options}{write_scene(scene)}"
 
   // The bare picture is the model's, and the summary counts its gaps.
-  printed = run_with("--bare {arguments}")
+  outcome = run_with("--bare {arguments}")
   bare = read_picture(grid.rows, zoom)
   var gaps = 0
   for row in 0..grid.rows {
@@ -564,12 +580,12 @@ fn check_scene(scene: Scene, seed: u64, zoom: Int, options: Str) {
     }
   }
 
-  lines = printed.stdout.lines()
+  lines = outcome.stdout.lines()
   expect lines[1] == "Cells with no data: {gaps} of {grid.columns * grid.rows}"
   expect lines.size == 4 + gauges.size
 
   // Each row of the table is the model's, and the usual picture shows the same inside the ring.
-  expect run_with(arguments) == printed
+  expect run_with(arguments) == outcome
   usual = read_picture(grid.rows, zoom)
   for index, gauge in gauges {
     words = lines[4 + index].words().list()
@@ -1153,11 +1169,8 @@ fn Storm.arguments(self, options: Str, files: [Text]) -> Text {
   "--gauges gauges --catchments catchments {period} {options} after {files.join(" ")} before"
 }
 
-// Returns the lines that are printed after the period's, with their padding taken out.
-fn Storm.run(self, options: Str, files: [Text]) -> List<Text> {
-  outcome = run_with(@arguments(options, files))
-  expect outcome.exit_code == 0
-  outcome.stdout.lines()[1..].map(line => line.words().list().join(" "))
+fn Storm.run(self, options: Str, files: [Text]) -> List<List<Text>> {
+  paragraphs(run_with(@arguments(options, files)))
 }
 
 // Each cell's rates in the slots that saw it, in hundredths, as runs without a period print them.
@@ -1186,25 +1199,28 @@ fn Storm.row_end(self, rates: [Int], cells: Int) -> Text {
   "{mark}{@depth(rates, cells)} {100 * rates.size / (cells * @scans.size)}%"
 }
 
-fn Storm.expected_lines(self, rates: [List<Int>]) -> List<Text> {
-  var lines: List<Text> = [
+fn Storm.expected_paragraphs(self, rates: [List<Int>]) -> List<List<Text>> {
+  end = slot_time(@scans.size, @step).replace("T", " ").replace("Z", " UTC")
+  summary: List<Text> = [
+    "2027-01-07 06:00:00 UTC to {end}",
     "Slots with no scan: {@scans.count(names => names.is_empty())} of {@scans.size}",
     "Scans outside the period: 2 of {@files().size + 2}",
     "Cells with no data: {rates.count(seen => seen.is_empty())} of {rates.size}",
     "Cells with a gap: {rates.count(seen => 0 < seen.size < @scans.size)} of {rates.size}",
-    "",
-    "# gauge mm seen",
   ]
 
-  for index, seen in rates { lines.push("{index + 1} Weir {@row_end(seen, 1)}") }
-  if not @outlines.is_empty() { lines.append(["", "catchment mm seen"]) }
+  var gauges: List<Text> = ["# gauge mm seen"]
+  for index, seen in rates { gauges.push("{index + 1} Weir {@row_end(seen, 1)}") }
+  if @outlines.is_empty() { return [summary, gauges] }
+
+  var catchments: List<Text> = ["catchment mm seen"]
   for corners in @outlines {
     cells = held_cells(corners, @grid)
     seen = cells.flat_map(cell => copy rates[cell.row * @grid.columns + cell.column])
-    lines.push("Otter {@row_end(seen, cells.size)}")
+    catchments.push("Otter {@row_end(seen, cells.size)}")
   }
 
-  lines
+  [summary, gauges, catchments]
 }
 
 // The colors of a cell's pixels that are within `reach` of its middle, each way.
@@ -1241,11 +1257,11 @@ test "the totals are the model's, in the tables and both pictures" (seed: u64, z
   with_tool(() => {
     storm = write_storm(seed)
     rates = storm.rates()
-    expect storm.run("--zoom {zoom} --bare", storm.files()) == storm.expected_lines(rates)
+    expect storm.run("--zoom {zoom} --bare", storm.files()) == storm.expected_paragraphs(rates)
     storm.check_picture(rates, zoom, reach: zoom)
 
     // Every cell has a marker here, so this looks inside the rings.
-    expect storm.run("--zoom {zoom}", storm.files()) == storm.expected_lines(rates)
+    expect storm.run("--zoom {zoom}", storm.files()) == storm.expected_paragraphs(rates)
     storm.check_picture(rates, zoom, reach: 2)
   })
 }
@@ -1258,13 +1274,15 @@ test "order and repeats change no total, and another scan lowers none" (seed: u6
 
     var rng = random.new(seed), mixed = storm.files() + storm.files().first_items(2)
     rng.shuffle(edit mixed)
-    recounted = "Scans outside the period: 2 of {mixed.size + 2}"
-    expect storm.run("--zoom 2 --bare", mixed) == [all[0], recounted] + all[2..]
+    var recounted = copy all
+    recounted[0][2] = "Scans outside the period: 2 of {mixed.size + 2}"
+    expect storm.run("--zoom 2 --bare", mixed) == recounted
     expect read_file_bytes("map") == picture
 
     fewer = storm.run("--zoom 2 --bare", storm.files().filter(name => name != mixed[0]))
-    for index, line in fewer {
-      if depth_in(line) is some(less) { expect depth_in(all[index]) is some(more) and more >= less }
+    rows = table_lines(all)
+    for at, row in table_lines(fewer) {
+      if depth_in(row) is some(less) { expect depth_in(rows[at]) is some(more) and more >= less }
     }
   })
 }
@@ -1277,7 +1295,7 @@ test "the storms have complete totals and gaps, at gauges and over catchments" w
     var lines = List<Text>()
     for seed in 0..20 {
       storm = write_storm(u64(seed))
-      lines.append(storm.run("--zoom 2 --bare", storm.files()))
+      lines.append(table_lines(storm.run("--zoom 2 --bare", storm.files())))
     }
 
     for name in ["Weir", "Otter"] {
@@ -1313,15 +1331,13 @@ fn with_quiet_river(scene: fn()) {
   })
 }
 
-fn quiet_slot(rest: [Str]) -> CommandResult {
-  lines = ["2027-01-07 06:00:00 UTC", "Cells with no data: 0 of 4"] + rest
-  CommandResult { stdout: lines.join("\n") + "\n" }
-}
+const slot_summary = "2027-01-07 06:00:00 UTC\nCells with no data: 0 of 4"
 
 test "a gauge with less rain is left out, and the rest keep their numbers" with scenarios {
   with_quiet_river(() => {
     // Ford's rate is 0.9985 before it's rounded.
-    expect run_with("--gauges gauges --hide-under 1 a") == quiet_slot([
+    expect run_with("--gauges gauges --hide-under 1 a") == printed([
+      slot_summary,
       "Gauges under 1.00 mm/h: 2 of 4",
       "",
       "#  gauge    dBZ   mm/h",
@@ -1334,11 +1350,11 @@ test "a gauge with less rain is left out, and the rest keep their numbers" with 
 test "a table with no rows is left out, and so is the count if there are no gauges" with scenarios {
   with_quiet_river(() => {
     expect run_with("--gauges gauges --hide-under 10000 a")
-      == quiet_slot(["Gauges under 10000.00 mm/h: 4 of 4"])
-    expect run_with("--hide-under 0.01 a") == quiet_slot([])
+      == printed([slot_summary, "Gauges under 10000.00 mm/h: 4 of 4"])
+    expect run_with("--hide-under 0.01 a") == printed([slot_summary])
 
     write_file("gauges", "# None yet.\n")
-    expect run_with("--gauges gauges --hide-under 0.01 a") == quiet_slot([])
+    expect run_with("--gauges gauges --hide-under 0.01 a") == printed([slot_summary])
   })
 }
 
@@ -1346,7 +1362,7 @@ test "the counts have commas, and the amount has none" with scenarios {
   with_quiet_river(() => {
     write_file("gauges", "0.5 0.5 Weir\n".repeat(1200))
     expect run_with("--gauges gauges --bare --hide-under 1234.5 a")
-      == quiet_slot(["Gauges under 1234.50 mm/h: 1,200 of 1,200"])
+      == printed([slot_summary, "Gauges under 1234.50 mm/h: 1,200 of 1,200"])
   })
 }
 
@@ -1354,20 +1370,17 @@ fn run_quiet_period(arguments: Str) -> CommandResult {
   run_with("--catchments catchments {period_until("07:00", 30)} {arguments} 0600 0630")
 }
 
-fn quiet_period(rest: [Str]) -> CommandResult {
-  summary = [
-    "2027-01-07 06:00:00 UTC to 2027-01-07 07:00:00 UTC",
-    "Slots with no scan: 0 of 2",
-    "Cells with no data: 0 of 4",
-    "Cells with a gap: 0 of 4",
-  ]
-
-  CommandResult { stdout: (summary + rest).join("\n") + "\n" }
-}
+const period_summary = """
+  2027-01-07 06:00:00 UTC to 2027-01-07 07:00:00 UTC
+  Slots with no scan: 0 of 2
+  Cells with no data: 0 of 4
+  Cells with a gap: 0 of 4
+  """
 
 test "with a period, the amount is in mm, and catchments are left out too" with scenarios {
   with_quiet_river(() => {
-    expect run_quiet_period("--gauges gauges --hide-under 5.77") == quiet_period([
+    expect run_quiet_period("--gauges gauges --hide-under 5.77") == printed([
+      period_summary,
       "Gauges under 5.77 mm: 2 of 4",
       "Catchments under 5.77 mm: 1 of 2",
       "",
@@ -1379,7 +1392,8 @@ test "with a period, the amount is in mm, and catchments are left out too" with 
       "Brook      15.72  100%",
     ])
 
-    expect run_quiet_period("--gauges gauges --hide-under 20") == quiet_period([
+    expect run_quiet_period("--gauges gauges --hide-under 20") == printed([
+      period_summary,
       "Gauges under 20.00 mm: 3 of 4",
       "Catchments under 20.00 mm: 2 of 2",
       "",
@@ -1387,7 +1401,8 @@ test "with a period, the amount is in mm, and catchments are left out too" with 
       "3  Ford   30.08  100%",
     ])
 
-    expect run_quiet_period("--hide-under 0.5") == quiet_period([
+    expect run_quiet_period("--hide-under 0.5") == printed([
+      period_summary,
       "Catchments under 0.50 mm: 0 of 2",
       "",
       "catchment       mm  seen",
@@ -1455,13 +1470,6 @@ test "a bad amount is refused by the option's name, and nothing is saved" with s
   })
 }
 
-// The summary and then each table, as lines with their padding taken out.
-fn paragraphs(outcome: CommandResult) -> List<List<Text>> {
-  expect outcome.exit_code == 0
-  outcome.stdout.split_text("\n\n")
-    .map(part => { part.lines().map(line => line.words().list().join(" ")) })
-}
-
 // The rain that a printed row gives as a plain number. It's the last number, after any dBZ.
 fn printed_rain(row: Str) -> Millimeters? {
   if row.contains("at least") { return none }
@@ -1488,7 +1496,7 @@ fn check_hiding(arguments: Str, seed: u64) {
   plain = paragraphs(run_with(arguments))
   picture = read_file_bytes("map")
 
-  var rng = random.new(seed), shown = plain[1..].flat_map(table => copy table)
+  var rng = random.new(seed), shown = table_lines(plain)
   var rains = shown.filter_map(row => printed_rain(row))
   rng.shuffle(edit rains)
   var amounts: List<Millimeters> = [0.01, 10_000]
@@ -1496,11 +1504,11 @@ fn check_hiding(arguments: Str, seed: u64) {
 
   for amount in amounts.filter(near => 0.01 <= near <= 10_000).sorted() {
     write_file("map", "")
-    printed = paragraphs(run_with("--hide-under {amount} {arguments}"))
-    expect printed == without_quiet_rows(plain, amount)
+    hidden = paragraphs(run_with("--hide-under {amount} {arguments}"))
+    expect hidden == without_quiet_rows(plain, amount)
     expect read_file_bytes("map") == picture
 
-    rows = printed[1..].flat_map(table => copy table)
+    rows = table_lines(hidden)
     expect rows.all(row => shown.has(row))
     shown = rows
   }
@@ -1602,10 +1610,10 @@ test "a weak gate that's more than 3 km up gives just what M would give" (seed: 
     _ = write_gauges(grid, seed +% 1)
     for period in ["", period_until("07:00", 60)] {
       options = "--gauges gauges --zoom 4 {period}"
-      printed = run_with("{options}{write_scene(Scene { grid, radars: high })}")
+      outcome = run_with("{options}{write_scene(Scene { grid, radars: high })}")
       picture = read_file_bytes("map")
-      expect printed.exit_code == 0
-      expect run_with("{options}{write_scene(Scene { grid, radars: flagged })}") == printed
+      expect outcome.exit_code == 0
+      expect run_with("{options}{write_scene(Scene { grid, radars: flagged })}") == outcome
       expect read_file_bytes("map") == picture
     }
   })
