@@ -625,7 +625,7 @@ test "the usual picture and the table agree with each other and the model" (
   with_tool(() => check_scene(random_scene(seed), seed +% 1, zoom, "--zoom {zoom}"))
 }
 
-test "they do at the default zoom too" with scenarios {
+test "the picture, the table and the model agree at the default zoom" with scenarios {
   scene = random_scene(1)
   with_tool(() => check_scene(scene, 1, 800 / max(scene.grid.columns, scene.grid.rows), ""))
 }
@@ -1429,7 +1429,7 @@ test "a gauge with no data, or off the map, is never taken for a quiet one" with
   })
 }
 
-test "nor is a total that has a gap, however low it is" with scenarios {
+test "a total that has a gap is never taken for a quiet one, however low it is" with scenarios {
   expected = """
     2027-01-07 06:00:00 UTC to 2027-01-07 06:30:00 UTC
     Slots with no scan: 0 of 3
@@ -1523,7 +1523,8 @@ test "--hide-under changes one slot's table as the model does, and not its pictu
   })
 }
 
-test "and so it does for a period" (seed: u64) with scenarios {
+test "--hide-under changes a period's tables as the model does, and not its picture" (seed: u64)
+    with scenarios {
   with_tool(() => {
     storm = write_storm(seed)
     check_hiding(storm.arguments("--zoom 4", storm.files()), seed)

@@ -110,7 +110,7 @@ test "an outline is refused as crossing just if the model finds a crossing" (see
   }
 }
 
-test "so is each outline of six corners on nine places" {
+test "the check for crossings matches the model on each outline of six corners on nine places" {
   for number in 0..9.pow(6) {
     corners = List.filled_by(6, at => {
       place = number / 9.pow(at) % 9

@@ -61,7 +61,7 @@ test "a mosaic of several radars and sweeps matches the model, on any grid" (see
   expect wrong_cells(scene.grid, scene.beams()) == []
 }
 
-test "so does one that's as long as a grid may be" {
+test "a mosaic that's as long as a grid may be matches the model" {
   var rng = random.new(1)
   (columns, rows) = each((10_000, 1), (1, 10_000))
   grid = Grid { southwest: Place { east: 90_000, north: -90_000 }, cell_size: 0.037, columns, rows }

@@ -20,7 +20,7 @@ test "every rate is the law's, to the nearest hundredth" {
 type Tenths = Int where 1 <= it <= 20_000
 type Hundredths = Int where 80 <= it <= 400
 
-test "so is the rate by any law with a up to 2,000, and b from 0.8 to 4" (
+test "the rate is the law's for any a up to 2,000, and any b from 0.8 to 4" (
   tenths: Tenths,
   hundredths: Hundredths,
   dbz: Dbz,
