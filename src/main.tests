@@ -4,8 +4,8 @@ import file_details
 import random
 import sim
 import mosaic/echo { Cell, Decibels, Gate }
-import mosaic/grid { Coordinate, Place, Position }
-import mosaic/model { Beam }
+import mosaic/grid { Place, Position }
+import mosaic/model
 import mosaic/outlines { held_cells, random_outline, untangled }
 import mosaic/scenes { Scene, raised, random_radar, random_scene }
 import mosaic/total { Millimeters }
@@ -15,37 +15,14 @@ import server/scenarios {
   CommandResult, check_all_or_nothing, check_concurrent, main_host, read_file, read_file_bytes,
   run_command, write_file,
 }
+import ./end_to_end/helpers/inputs {
+  catchment_text, east_scan, gate_words, period_until, radar_text, row_scan, scan_text, today,
+  upper_otter, west_scan, write_gauges, write_grid, write_scene,
+}
 
 const scale_text = "no-data #303030\nfrom 0 #ffffff\nfrom 0.5 #0000ff\nfrom 10 #ff0000\n"
 const gauges_text = "0.5 0.5 Dam\n1.5 0.5 Mill Weir\n2.5 0.5 Gorge\n3.5 0.5 Ford\n9 9 Coast\n"
 const earlier_picture = "P6\n1 1\n255\nrgb"
-
-fn today(clock: Str) -> Text { "2027-01-07T{clock}:00Z" }
-
-// A scan of one level ray. `shape` gives its sweep's beam, start and length.
-fn scan_text(slot: Str, site: Str, shape: Str, azimuth: Int, gates: Str) -> Text {
-  """
-    slot {slot}
-    site {site}
-    sweep elevation 0 {shape} gates {gates.words().count()}
-    ray {azimuth} {gates}
-    end
-    """
-}
-
-// The beam is so narrow that each gate covers just one cell.
-const gate_per_cell = "beam 0.001 start 0 length 1"
-
-fn west_scan(gates: Str) -> Text { scan_text(today("06:00"), "0 0.5", gate_per_cell, 90, gates) }
-
-fn east_scan(gates: Str) -> Text {
-  scan_text(today("06:00"), "4 0.5", gate_per_cell, 270, gates)
-}
-
-// A scan of the row of cells at `north`. The gates at even positions each cover just one cell.
-fn row_scan(slot: Str, gates: Str, north: Str = "0.5") -> Text {
-  scan_text(slot, "0 {north}", "beam 1 start 0.25 length 0.5", 90, gates)
-}
 
 // The map is one row of four cells, with a radar at each end that looks along it.
 fn with_tool(scene: fn()) {
@@ -438,16 +415,6 @@ fn expected_rate(gates: [Gate]) -> F64? {
   ((10.0).pow(F64(dbz) / 10) / 200).pow(1 / 1.6).round_to(2)
 }
 
-fn gate_words(gates: [Gate]) -> Text {
-  gates
-    .map(gate => match gate {
-      :valid(dbz) => "{dbz}"
-      :missing => "M"
-      :blocked => "B"
-    })
-    .join(" ")
-}
-
 test "the table and the picture match a simple model" (west: [Gate; 4], east: [Gate; 4])
     with scenarios {
   with_tool(() => {
@@ -471,55 +438,8 @@ test "the table and the picture match a simple model" (west: [Gate; 4], east: [G
   })
 }
 
-// Writes a scene's grid and scans, and returns the scans' names.
-fn write_scene(scene: Scene) -> Text {
-  Grid { southwest, cell_size, columns, rows } = scene.grid
-  corner = "southwest {southwest.east} {southwest.north}"
-  write_file("grid", "{corner}\ncell {cell_size}\ncolumns {columns}\nrows {rows}\n")
-
-  var names = ""
-  for number, beams in scene.radars {
-    write_file("radar{number}", radar_text(beams))
-    names.add(" radar{number}")
-  }
-
-  names
-}
-
-fn radar_text(beams: [Beam]) -> Text {
-  site = beams[0].sweep.site
-  var text = "slot 2027-01-07T06:00:00Z\nsite {site.east} {site.north}\n", last_header = ""
-  for beam in beams {
-    sweep = beam.sweep
-    header = "sweep elevation {sweep.elevation} beam {sweep.beam_width} start {sweep.start}"
-      + " length {sweep.gate_length} gates {beam.gates.size}\n"
-    if header != last_header { text.add(header) }
-    text.add("ray {beam.azimuth} {gate_words(beam.gates)}\n")
-    last_header = header
-  }
-
-  text + "end\n"
-}
-
-// Writes up to 12 gauges, each somewhere in a cell or just off the map, and returns their cells.
-fn write_gauges(grid: Grid, seed: u64) -> List<Position?> {
-  var rng = random.new(seed), text = "", positions = List<Position?>()
-  size = grid.cell_size.units
-  for _ in 0..rng.between(1, 12) {
-    (column, row) = (rng.between(-1, grid.columns), rng.between(-1, grid.rows))
-    east = grid.southwest.east + Coordinate.units(column * size + rng.below(size))
-    north = grid.southwest.north + Coordinate.units(row * size + rng.below(size))
-    text.add("{east} {north} Weir\n")
-    is_on_map = 0 <= column < grid.columns and 0 <= row < grid.rows
-    positions.push(if is_on_map { Position { column, row } } else { none })
-  }
-
-  write_file("gauges", text)
-  positions
-}
-
 // A saved picture of a grid that has `rows` rows, at `zoom` pixels a cell.
-data Picture { width: Int, pixels: List<u8>, rows: Int, zoom: Int }
+pub data Picture { width: Int, pixels: List<u8>, rows: Int, zoom: Int }
 
 fn read_picture(rows: Int, zoom: Int) -> Picture {
   file = read_file_bytes("map") else panic("the picture was saved")
@@ -727,16 +647,6 @@ test "markers have the table's numbers, and the legend has its slot" with scenar
     // This is the 6 of 06:00.
     expect picture.letter(256, 112, "000000") == "..##. .#... #.... ####. #...# #...# .###."
   })
-}
-
-// The tests from here on are of totals over a period.
-
-fn period_until(clock: Str, step: Int) -> Text {
-  "--from {today("06:00")} --to {today(clock)} --every {step}"
-}
-
-fn write_grid(columns: Int, rows: Int) {
-  write_file("grid", "southwest 0 0\ncell 1\ncolumns {columns}\nrows {rows}\n")
 }
 
 // Three slots of four cells: one wet, one with a gap, one blocked and one dry.
@@ -956,13 +866,6 @@ test "a picture of totals never replaces an input, or a scan that isn't one" wit
   })
 }
 
-// Each corner is a line of the file.
-fn catchment_text(name: Str, corners: Str) -> Text {
-  "catchment {name}\n" + corners.split(',').map(corner => "corner {corner}\n").join("")
-}
-
-const upper_otter: Text = catchment_text("Upper Otter", "0 0, 2 0, 2 1, 0 1")
-
 test "the catchments' table follows the gauges', and they aren't drawn" with scenarios {
   with_three_slots(() => {
     write_file("catchments", "# None yet.\n")
@@ -1104,7 +1007,7 @@ test "catchments need a period, have to be on the grid, and are never saved over
 }
 
 // A made-up period on a made-up grid, with a gauge in every cell. `scans` has each slot's files.
-data Storm { grid: Grid, step: Minutes, scans: List<List<Text>>, outlines: List<List<Place>> }
+pub data Storm { grid: Grid, step: Minutes, scans: List<List<Text>>, outlines: List<List<Place>> }
 
 fn cell_numbered(grid: Grid, index: Int) -> Position {
   Position { column: index % grid.columns, row: index / grid.columns }
@@ -1317,8 +1220,6 @@ test "--blend shades a total within its band, and keeps its dots" with scenarios
   })
 }
 
-// The tests from here on are of --hide-under.
-
 // Four cells with a gauge in each. `a` is a slot by itself, and `0600` and `0630` make a period.
 fn with_quiet_river(scene: fn()) {
   with_tool(() => {
@@ -1530,8 +1431,6 @@ test "--hide-under changes a period's tables as the model does, and not its pict
     check_hiding(storm.arguments("--zoom 4", storm.files()), seed)
   })
 }
-
-// The tests from here on are of gates that are high above their radar.
 
 test "a blocked place isn't dry, though a sweep far above the rain is" with scenarios {
   scan = """
