@@ -19,6 +19,8 @@ import ./end_to_end/helpers/inputs {
   catchment_text, east_scan, gate_words, period_until, radar_text, row_scan, scan_text, today,
   upper_otter, west_scan, write_gauges, write_grid, write_scene,
 }
+import ./end_to_end/helpers/ppm { read_picture, reading_for }
+import ./end_to_end/helpers/printouts { paragraphs, printed, refused, table_lines }
 
 const scale_text = "no-data #303030\nfrom 0 #ffffff\nfrom 0.5 #0000ff\nfrom 10 #ff0000\n"
 const gauges_text = "0.5 0.5 Dam\n1.5 0.5 Mill Weir\n2.5 0.5 Gorge\n3.5 0.5 Ford\n9 9 Coast\n"
@@ -39,22 +41,6 @@ fn with_tool(scene: fn()) {
 const required = "--grid grid --scale scale"
 
 fn run_with(arguments: Str) -> CommandResult { run_command("{required} -o map {arguments}") }
-
-fn printed(lines: [Str]) -> CommandResult { CommandResult { stdout: lines.join("\n") + "\n" } }
-
-// The summary and then each table, as lines with their padding taken out.
-fn paragraphs(outcome: CommandResult) -> List<List<Text>> {
-  expect outcome.exit_code == 0
-  outcome.stdout.split_text("\n\n")
-    .map(part => part.lines().map(line => line.words().list().join(" ")))
-}
-
-// The lines of those paragraphs that follow the summary.
-fn table_lines(parts: [List<Text>]) -> List<Text> { parts[1..].flat_map(table => copy table) }
-
-fn refused(message: Str) -> CommandResult {
-  CommandResult { exit_code: 2, stderr: "radar-mosaic: {message}\n" }
-}
 
 test "the table tells rain, dry air, no data and off the map apart" with scenarios {
   expected = """
@@ -438,46 +424,10 @@ test "the table and the picture match a simple model" (west: [Gate; 4], east: [G
   })
 }
 
-// A saved picture of a grid that has `rows` rows, at `zoom` pixels a cell.
-pub data Picture { width: Int, pixels: List<u8>, rows: Int, zoom: Int }
-
-fn read_picture(rows: Int, zoom: Int) -> Picture {
-  file = read_file_bytes("map") else panic("the picture was saved")
-  [_, width, height, ..] = file.first_items(20).words().list() else panic("a PPM has a header")
-  (across, down) = (width.to_int() else panic("a width"), height.to_int() else panic("a height"))
-  pixels = file.strip_prefix("P6\n{across} {down}\n255\n") else panic("the header is a PPM's")
-  expect pixels.size == 3 * across * down
-  Picture { width: across, pixels, rows, zoom }
-}
-
-fn Picture.rgb(self, x: Int, y: Int) -> [u8] { @pixels[3 * (y * @width + x)..][..3] }
-
-fn Picture.middle(self, cell: Position) -> (Int, Int) {
-  (cell.column * @zoom + @zoom / 2, (@rows - 1 - cell.row) * @zoom + @zoom / 2)
-}
-
-// What a reader makes of the middle of a cell, going by `scale_text`.
-fn Picture.reading(self, cell: Position) -> Str {
-  (x, y) = @middle(cell)
-  match codec.hex(@rgb(x, y)) {
-    "303030" | "4f4f4f" => "no data"
-    "ffffff" => "dry"
-    "0000ff" => "light"
-    "ff0000" => "heavy"
-    else => "not in the scale"
-  }
-}
-
 // What the model has in the table's last column for a cell.
 fn expected_words(cell: Cell) -> Text {
   :seen(dbz) = cell else return "no data"
   (expected_rate([:valid(dbz)]) else panic("the gate is valid")).to_fixed(2)
-}
-
-// The reading that goes with the words in that column.
-fn reading_for(words: Str) -> Str {
-  rate = words.to_float() else return words
-  if rate >= 10 { "heavy" } else if rate >= 0.5 { "light" } else { "dry" }
 }
 
 // Runs the command with and without --bare, and checks both pictures and the table.
@@ -574,11 +524,6 @@ test "--blend shades the usual map and its legend, whose labels stay the same" w
   })
 }
 
-fn Picture.color(self, x: Int, y: Int) -> Color {
-  rgb = @rgb(x, y)
-  Color { red: rgb[0], green: rgb[1], blue: rgb[2] }
-}
-
 test "the saved picture has stripes that show, whatever the color of no data" (
   ground: Color,
   is_bare: Bool,
@@ -618,20 +563,6 @@ test "the picture is painted by the same power law as the table" with scenarios 
     expect outcome.stdout.contains("30.00        10.00\n")
     expect read_picture(1, 9).reading(Position { column: 0, row: 0 }) == "heavy"
   })
-}
-
-// The letter at this corner, as five dots by seven, where # is a dot in this color.
-fn Picture.letter(self, left: Int, top: Int, ink: Str) -> Text {
-  var dots = ""
-  for row in 0..7 {
-    for column in 0..5 {
-      dots.add(if codec.hex(@rgb(left + 2 * column, top + 2 * row)) == ink { "#" } else { "." })
-    }
-
-    dots.add(" ")
-  }
-
-  dots.trim()
 }
 
 test "markers have the table's numbers, and the legend has its slot" with scenarios {
@@ -1124,18 +1055,6 @@ fn Storm.expected_paragraphs(self, rates: [List<Int>]) -> List<List<Text>> {
   }
 
   [summary, gauges, catchments]
-}
-
-// The colors of a cell's pixels that are within `reach` of its middle, each way.
-fn Picture.colors_in(self, cell: Position, reach: Int) -> Set<Text> {
-  (x, y) = @middle(cell)
-  (first, end) = (max(-reach, -(@zoom / 2)), min(reach + 1, @zoom - @zoom / 2))
-  var colors = Set<Text>()
-  for down in first..end {
-    for across in first..end { colors.add(codec.hex(@rgb(x + across, y + down))) }
-  }
-
-  colors
 }
 
 fn Storm.check_picture(self, rates: [List<Int>], zoom: Int, reach: Int) {
