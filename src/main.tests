@@ -24,10 +24,10 @@ import ./end_to_end/helpers/printouts { paragraphs, printed, refused, table_line
 
 const scale_text = "no-data #303030\nfrom 0 #ffffff\nfrom 0.5 #0000ff\nfrom 10 #ff0000\n"
 const gauges_text = "0.5 0.5 Dam\n1.5 0.5 Mill Weir\n2.5 0.5 Gorge\n3.5 0.5 Ford\n9 9 Coast\n"
-const earlier_picture = "P6\n1 1\n255\nrgb"
+pub const earlier_picture = "P6\n1 1\n255\nrgb"
 
 // The map is one row of four cells, with a radar at each end that looks along it.
-fn with_tool(scene: fn()) {
+pub fn with_tool(scene: fn()) {
   scenarios.run(main, autostart: false, () => {
     write_grid(4, 1)
     write_file("scale", scale_text)
@@ -38,9 +38,9 @@ fn with_tool(scene: fn()) {
   })
 }
 
-const required = "--grid grid --scale scale"
+pub const required = "--grid grid --scale scale"
 
-fn run_with(arguments: Str) -> CommandResult { run_command("{required} -o map {arguments}") }
+pub fn run_with(arguments: Str) -> CommandResult { run_command("{required} -o map {arguments}") }
 
 test "the table tells rain, dry air, no data and off the map apart" with scenarios {
   expected = """
@@ -71,40 +71,6 @@ test "the power law can be changed" with scenarios {
   })
 }
 
-fn given_twice(option: Str) -> CommandResult { refused("{option} was given twice (see --help)") }
-
-test "a second list of gauges is refused, and doesn't replace the first" with scenarios {
-  with_tool(() => {
-    write_file("upper", "1.5 0.5 Weir\n")
-    write_file("lower", "3.5 0.5 Ford\n")
-    expect run_with("--gauges upper --gauges lower --hide-under 5 west east")
-      == given_twice("--gauges")
-    expect read_file_bytes("map") is none
-  })
-}
-
-test "no option takes a value twice, however it's written, but a flag may repeat" with scenarios {
-  with_tool(() => {
-    write_file("catchments", upper_otter)
-    options = "{required} --out map --gauges gauges --catchments catchments --hide-under 5"
-      + " {period_until("07:00", 60)} --zoom 2 -a 300 -b 1.4"
-    for pair in options.words().list().chunks(2) {
-      expect run_command("{options} west {pair.join(" ")}") == given_twice(pair[0])
-    }
-
-    for again in ["-o map", "-omap", "--out=map"] {
-      expect run_with("{again} west") == given_twice("--out")
-    }
-
-    expect read_file_bytes("map") is none
-    once = run_command("{options} --blend --bare west")
-    picture = read_file_bytes("map")
-    expect once.exit_code == 0
-    expect run_command("{options} --blend --bare --blend --bare west") == once
-    expect read_file_bytes("map") == picture
-  })
-}
-
 test "scans from different slots are refused" with scenarios {
   with_tool(() => {
     write_file("old", west_scan("1 1 1 1").replace("06:00", "05:55"))
@@ -118,72 +84,6 @@ test "slots are compared as times, however they're written" with scenarios {
     write_file("local", west_scan("1 1 1 1").replace("06:00:00Z", "07:00:00+01:00"))
     expect run_with("east local")
       == CommandResult { stdout: "2027-01-07 06:00:00 UTC\nCells with no data: 0 of 4\n" }
-  })
-}
-
-test "a bad file is named, with its line" with scenarios {
-  with_tool(() => {
-    write_file("short", west_scan("1 1 1 1").replace("1 1 1 1", "1 1 1"))
-    write_file("empty", "")
-    expect run_with("west short") == refused("short:4: expected 4 gates, but found 3")
-    expect run_with("empty")
-      == refused("empty: there's no \"end\" line, so the scan may be incomplete")
-    expect run_with("west lost") == refused("lost: no such file or folder")
-    expect run_with("").exit_code == 2
-  })
-}
-
-test "one bad file of any kind leaves the earlier picture, and prints no table" with scenarios {
-  bad = each("grid", "scale", "gauges", "west", "east")
-  with_tool(() => {
-    write_file("map", earlier_picture)
-    write_file(bad, "nonsense\n")
-    outcome = run_with("--gauges gauges west east")
-    expect (outcome.exit_code, outcome.stdout) == (2, "")
-    expect outcome.stderr.starts_with("radar-mosaic: {bad}:1: expected ")
-    expect read_file("map") == earlier_picture
-  })
-}
-
-test "a word processor's line break loses no gauge, and ends a comment" with scenarios {
-  gauges = "# east north name\u{b}0.5 0.5 Weir\u{2028}1.5 0.5 Ford\u{2029}2.5 0.5 Farm\u{c}"
-    + "3.5 0.5 Mill\u{85}0.5 0.5 Lock\n"
-  scan = row_scan(today("06:00"), "40 M 30 M 50 M 23").replace("ray", "# the only ray\u{2028}ray")
-  expected = """
-    2027-01-07 06:00:00 UTC
-    Cells with no data: 0 of 4
-
-    #  gauge    dBZ   mm/h
-    1  Weir   40.00  11.53
-    2  Ford   30.00   2.73
-    3  Farm   50.00  48.62
-    4  Mill   23.00   1.00
-    5  Lock   40.00  11.53
-
-    """
-  with_tool(() => {
-    write_file("gauges", gauges)
-    write_file("a", scan)
-    expect run_with("--gauges gauges a") == CommandResult { stdout: expected }
-  })
-}
-
-test "every kind of file reads and numbers its lines alike, however they end" with scenarios {
-  ending = each("\r\n", "\r", "\u{b}", "\u{c}", "\u{85}", "\u{2028}", "\u{2029}")
-  arguments = "--gauges gauges --catchments catchments --zoom 2 {period_until("07:00", 60)} west"
-  with_tool(() => {
-    write_file("catchments", upper_otter)
-    usual = run_with(arguments)
-    picture = read_file_bytes("map")
-    expect usual.exit_code == 0
-    for name in ["grid", "scale", "gauges", "catchments", "west"] {
-      text = "# A comment\n\n" + (read_file(name) else panic("it was written"))
-      write_file(name, text.replace("\n\n", "\n\nnonsense\n").replace("\n", ending))
-      expect run_with(arguments).stderr.starts_with("radar-mosaic: {name}:3: expected ")
-
-      write_file(name, text.replace("\n", ending))
-      expect run_with(arguments) == usual and read_file_bytes("map") == picture
-    }
   })
 }
 
@@ -581,7 +481,7 @@ test "markers have the table's numbers, and the legend has its slot" with scenar
 }
 
 // Three slots of four cells: one wet, one with a gap, one blocked and one dry.
-fn with_three_slots(scene: fn()) {
+pub fn with_three_slots(scene: fn()) {
   with_tool(() => {
     write_file("scale", "no-data #2b2b2e\nfrom 0 #f6f3ea\nfrom 1 #6db8ee\nfrom 5 #f7dc3c\n")
     write_file("gauges", "0.5 0.5 Weir\n1.5 0.5 Ford\n2.5 0.5 Farm\n4 0.5 Estuary\n")
@@ -746,29 +646,6 @@ test "a scan between slots is refused, and so is a bad one outside the period" w
     write_file("cut", row_scan(today("05:00"), "40").replace("end", ""))
     expect run_three_slots("cut")
       == refused("cut: there's no \"end\" line, so the scan may be incomplete")
-    expect read_file_bytes("map") is none
-  })
-}
-
-test "a period that's incomplete, uneven, empty or too long is refused" with scenarios {
-  (from, to) = ("--from {today("06:00")}", "--to {today("06:30")}")
-  with_three_slots(() => {
-    for part in [from, to, "--every 10", "{from} {to}", "{from} --every 10", "{to} --every 10"] {
-      expect run_with("{part} 0600")
-        == refused("a period needs all three of --from, --to and --every")
-    }
-
-    for step in ["0", "61", "2.5", "10m"] {
-      expect run_with("{from} {to} --every {step} 0600").exit_code == 2
-    }
-
-    expect run_with("{period_until("06:25", 10)} 0600 0610 0620")
-      == refused("the period has to be a whole number of --every steps")
-    expect run_with("{period_until("06:00", 10)} 0600") == refused("--to has to be after --from")
-    expect run_with("{from} --to 2027-02-07T06:01:00Z --every 1 0600")
-      == refused("a period can be at most 31 days")
-    expect run_with("{from} --to 06:30 --every 10 0600")
-      == refused("--to needs a time such as 2027-01-07T06:00:00Z, but found \"06:30\"")
     expect read_file_bytes("map") is none
   })
 }
