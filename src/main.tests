@@ -1,16 +1,15 @@
 // These tests run the real main on a simulated machine.
 import random
-import mosaic/grid { Place, Position }
-import mosaic/outlines { held_cells, random_outline, untangled }
-import mosaic/scenes { Scene, raised, random_radar, random_scene }
+import mosaic/scenes { Scene, raised, random_scene }
 import mosaic/total { Millimeters }
 import server/scenarios { CommandResult, read_file_bytes, run_command, write_file }
 import ./end_to_end/helpers/inputs {
-  catchment_text, east_scan, period_until, radar_text, row_scan, today, upper_otter, west_scan,
-  write_gauges, write_grid, write_scene,
+  catchment_text, east_scan, period_until, row_scan, today, upper_otter, west_scan, write_gauges,
+  write_grid, write_scene,
 }
-import ./end_to_end/helpers/ppm { read_picture, reading_for }
+import ./end_to_end/helpers/ppm { read_picture }
 import ./end_to_end/helpers/printouts { paragraphs, printed, refused, table_lines }
+import ./end_to_end/helpers/storms { write_storm }
 
 const scale_text = "no-data #303030\nfrom 0 #ffffff\nfrom 0.5 #0000ff\nfrom 10 #ff0000\n"
 pub const gauges_text = "0.5 0.5 Dam\n1.5 0.5 Mill Weir\n2.5 0.5 Gorge\n3.5 0.5 Ford\n9 9 Coast\n"
@@ -363,197 +362,6 @@ test "catchments need a period, have to be on the grid, and are never saved over
     write_file("map", "")
     expect run_three_slots("--catchments map")
       == refused("--out would overwrite map, which is an input")
-  })
-}
-
-// A made-up period on a made-up grid, with a gauge in every cell. `scans` has each slot's files.
-pub data Storm { grid: Grid, step: Minutes, scans: List<List<Text>>, outlines: List<List<Place>> }
-
-fn cell_numbered(grid: Grid, index: Int) -> Position {
-  Position { column: index % grid.columns, row: index / grid.columns }
-}
-
-// Writes up to four slots of up to three scans each, one more scan on each side of the period, and
-// up to three catchments.
-fn write_storm(seed: u64) -> Storm {
-  var rng = random.new(seed +% 1)
-  grid = random_scene(seed).grid
-  _ = write_scene(Scene { grid, radars: [] })
-  write_file(
-    "gauges",
-    List
-      .filled_by(grid.columns * grid.rows, index => {
-        Position { column, row } = cell_numbered(grid, index)
-        corner = grid.southwest
-        "{corner.east + grid.cell_size * column} {corner.north + grid.cell_size * row} Weir\n"
-      })
-      .join(""),
-  )
-
-  (step, slot_count) = (rng.between(1, 60), rng.between(1, 4))
-  var scans = List.filled(slot_count, List<Text>())
-  usual = radar_text(random_radar(edit rng, grid))
-  for slot in 0..slot_count {
-    for number in 0..rng.between(0, 3) {
-      // One radar comes again and again, or hardly any total would be complete.
-      text = if number == 0 { copy usual } else { radar_text(random_radar(edit rng, grid)) }
-      write_file("s{slot}-{number}", text.replace(today("06:00"), slot_time(slot, step)))
-      scans[slot].push("s{slot}-{number}")
-    }
-  }
-
-  write_file("before", usual.replace(today("06:00"), slot_time(-1, step)))
-  write_file("after", usual.replace(today("06:00"), slot_time(slot_count, step)))
-
-  outlines = List
-    .filled_by(3, _ => untangled(random_outline(edit rng, grid)))
-    .filter(corners => not held_cells(corners, grid).is_empty())
-  write_file(
-    "catchments",
-    outlines
-      .map(corners => {
-        catchment_text("Otter", corners.map(corner => "{corner.east} {corner.north}").join(", "))
-      })
-      .join(""),
-  )
-
-  Storm { grid, step, scans, outlines }
-}
-
-fn slot_time(slot: Int, step: Minutes) -> Text {
-  minutes = 360 + slot * step
-  today("{(minutes / 60).zero_pad(2)}:{(minutes % 60).zero_pad(2)}")
-}
-
-fn Storm.files(self) -> List<Text> { @scans.flat_map(names => copy names) }
-
-fn Storm.arguments(self, options: Str, files: [Text]) -> Text {
-  period = "--from {today("06:00")} --to {slot_time(@scans.size, @step)} --every {@step}"
-  "--gauges gauges --catchments catchments {period} {options} after {files.join(" ")} before"
-}
-
-fn Storm.run(self, options: Str, files: [Text]) -> List<List<Text>> {
-  paragraphs(run_with(@arguments(options, files)))
-}
-
-// Each cell's rates in the slots that saw it, in hundredths, as runs without a period print them.
-fn Storm.rates(self) -> List<List<Int>> {
-  var rates = List.filled(@grid.columns * @grid.rows, List<Int>())
-  for names in @scans {
-    if names.is_empty() { continue }
-    table = run_with("--gauges gauges --bare --zoom 1 {names.join(" ")}").stdout
-    for index, line in table.lines()[4..] {
-      if line.words().last()?.replace(".", "").to_int() is some(rate) { rates[index].push(rate) }
-    }
-  }
-
-  rates
-}
-
-// The model: the mean over some cells, which have these rates between them.
-fn Storm.depth(self, rates: [Int], cells: Int) -> Text {
-  hundredths = (2 * rates.sum() * @step + 60 * cells) / (120 * cells)
-  "{hundredths / 100}.{(hundredths % 100).zero_pad(2)}"
-}
-
-fn Storm.row_end(self, rates: [Int], cells: Int) -> Text {
-  if rates.is_empty() { return "no data 0%" }
-  mark = if rates.size < cells * @scans.size { "at least " } else { "" }
-  "{mark}{@depth(rates, cells)} {100 * rates.size / (cells * @scans.size)}%"
-}
-
-fn Storm.expected_paragraphs(self, rates: [List<Int>]) -> List<List<Text>> {
-  end = slot_time(@scans.size, @step).replace("T", " ").replace("Z", " UTC")
-  summary: List<Text> = [
-    "2027-01-07 06:00:00 UTC to {end}",
-    "Slots with no scan: {@scans.count(names => names.is_empty())} of {@scans.size}",
-    "Scans outside the period: 2 of {@files().size + 2}",
-    "Cells with no data: {rates.count(seen => seen.is_empty())} of {rates.size}",
-    "Cells with a gap: {rates.count(seen => 0 < seen.size < @scans.size)} of {rates.size}",
-  ]
-
-  var gauges: List<Text> = ["# gauge mm seen"]
-  for index, seen in rates { gauges.push("{index + 1} Weir {@row_end(seen, 1)}") }
-  if @outlines.is_empty() { return [summary, gauges] }
-
-  var catchments: List<Text> = ["catchment mm seen"]
-  for corners in @outlines {
-    cells = held_cells(corners, @grid)
-    seen = cells.flat_map(cell => copy rates[cell.row * @grid.columns + cell.column])
-    catchments.push("Otter {@row_end(seen, cells.size)}")
-  }
-
-  [summary, gauges, catchments]
-}
-
-fn Storm.check_picture(self, rates: [List<Int>], zoom: Int, reach: Int) {
-  picture = read_picture(@grid.rows, zoom)
-  for index, seen in rates {
-    cell = cell_numbered(@grid, index)
-    colors = picture.colors_in(cell, reach)
-    if seen.is_empty() {
-      expect Set<Text>.of(["303030", "4f4f4f"]).has_all(colors)
-    } else {
-      has_gap = seen.size < @scans.size
-      expect picture.reading(cell) == reading_for(@depth(seen, 1))
-      expect (colors.size, colors.has("303030")) == if has_gap { (2, true) } else { (1, false) }
-    }
-  }
-}
-
-type TotalsZoom = Int where 2 <= it <= 20
-
-test "the totals are the model's, in the tables and both pictures" (seed: u64, zoom: TotalsZoom)
-    with scenarios {
-  with_tool(() => {
-    storm = write_storm(seed)
-    rates = storm.rates()
-    expect storm.run("--zoom {zoom} --bare", storm.files()) == storm.expected_paragraphs(rates)
-    storm.check_picture(rates, zoom, reach: zoom)
-
-    // Every cell has a marker here, so this looks inside the rings.
-    expect storm.run("--zoom {zoom}", storm.files()) == storm.expected_paragraphs(rates)
-    storm.check_picture(rates, zoom, reach: 2)
-  })
-}
-
-test "order and repeats change no total, and another scan lowers none" (seed: u64) with scenarios {
-  with_tool(() => {
-    storm = write_storm(seed)
-    all = storm.run("--zoom 2 --bare", storm.files())
-    picture = read_file_bytes("map")
-
-    var rng = random.new(seed), mixed = storm.files() + storm.files().first_items(2)
-    rng.shuffle(edit mixed)
-    var recounted = copy all
-    recounted[0][2] = "Scans outside the period: 2 of {mixed.size + 2}"
-    expect storm.run("--zoom 2 --bare", mixed) == recounted
-    expect read_file_bytes("map") == picture
-
-    fewer = storm.run("--zoom 2 --bare", storm.files().filter(name => name != mixed[0]))
-    rows = table_lines(all)
-    for at, row in table_lines(fewer) {
-      if depth_in(row) is some(less) { expect depth_in(rows[at]) is some(more) and more >= less }
-    }
-  })
-}
-
-fn depth_in(line: Str) -> F64? { line.words().first_where(word => word.has('.'))?.to_float() }
-
-// Without this, the storms could all come to be no data, and the model would still agree.
-test "the storms have complete totals and gaps, at gauges and over catchments" with scenarios {
-  with_tool(() => {
-    var lines = List<Text>()
-    for seed in 0..20 {
-      storm = write_storm(u64(seed))
-      lines.append(table_lines(storm.run("--zoom 2 --bare", storm.files())))
-    }
-
-    for name in ["Weir", "Otter"] {
-      for words in ["100%", "at least", "no data"] {
-        expect lines.count(line => line.contains(name) and line.contains(words)) >= 3
-      }
-    }
   })
 }
 
