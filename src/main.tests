@@ -7,7 +7,6 @@ import ./end_to_end/helpers/inputs {
   catchment_text, east_scan, period_until, row_scan, today, upper_otter, west_scan, write_gauges,
   write_grid, write_scene,
 }
-import ./end_to_end/helpers/ppm { read_picture }
 import ./end_to_end/helpers/printouts { paragraphs, printed, refused, table_lines }
 import ./end_to_end/helpers/storms { write_storm }
 
@@ -52,11 +51,11 @@ pub fn with_three_slots(scene: fn()) {
   })
 }
 
-fn run_three_slots(arguments: Str) -> CommandResult {
+pub fn run_three_slots(arguments: Str) -> CommandResult {
   run_with("--gauges gauges {period_until("06:30", 10)} {arguments} 0600 0610 0620")
 }
 
-const three_slots_table = """
+pub const three_slots_table = """
   2027-01-07 06:00:00 UTC to 2027-01-07 06:30:00 UTC
   Slots with no scan: 0 of 3
   Cells with no data: 1 of 4
@@ -69,301 +68,6 @@ const three_slots_table = """
   4  Estuary    off the map     -
 
   """
-
-test "the totals tell complete, a gap, no data and off the map apart" with scenarios {
-  with_three_slots(() => {
-    expect run_three_slots("") == CommandResult { stdout: three_slots_table }
-
-    // The legend's heading is "mm", and then the period, whose last 3 is that of 06:30.
-    picture = read_picture(1, 200)
-    expect picture.letter(24, 212, "000000") == "..... ..... ##.#. #.#.# #.#.# #.#.# #.#.#"
-    expect picture.letter(36, 212, "000000") == "..... ..... ..... ..... ..... ..... ....."
-    expect picture.letter(680, 212, "000000") == ".###. #...# ....# ..##. ....# #...# .###."
-  })
-}
-
-test "each slot is merged first, whatever the scans' order, and with one repeated" with scenarios {
-  with_weir_and_ford(() => {
-    write_file("a1", row_scan(today("06:00"), "40 M B"))
-    write_file("b1", row_scan(today("06:00"), "30 M -30"))
-    write_file("a2", row_scan(today("06:30"), "23 M -30"))
-    write_file("b2", row_scan(today("06:30"), "50 M M"))
-    options = "--gauges gauges {period_until("07:00", 30)} -a 300 -b 1.4 --blend"
-    expect run_with("{options} b2 a1 a2 b1 a1") == CommandResult {
-      stdout: """
-        2027-01-07 06:00:00 UTC to 2027-01-07 07:00:00 UTC
-        Slots with no scan: 0 of 2
-        Cells with no data: 0 of 2
-        Cells with a gap: 0 of 2
-
-        #  gauge     mm  seen
-        1  Weir   37.82  100%
-        2  Ford    0.00  100%
-
-        """,
-    }
-  })
-}
-
-test "a scan outside the period is skipped, and a radar that's down leaves a gap" with scenarios {
-  with_weir_and_ford(() => {
-    write_file("early", row_scan(today("23:22"), "60 M 60"))
-    write_file("2345", row_scan("2027-01-08T00:45:00+01:00", "40 M -30"))
-    write_file("down", "slot 2027-01-08T00:00:00Z\nsite 0 0.5\nend\n")
-    write_file("late", row_scan("2027-01-08T00:30:00Z", "60 M 60"))
-    period = "--from {today("23:30")} --to 2027-01-08T00:30:00Z --every 15"
-    expect run_with("--gauges gauges {period} early 2345 down late") == CommandResult {
-      stdout: """
-        2027-01-07 23:30:00 UTC to 2027-01-08 00:30:00 UTC
-        Slots with no scan: 2 of 4
-        Scans outside the period: 2 of 4
-        Cells with no data: 0 of 2
-        Cells with a gap: 2 of 2
-
-        #  gauge             mm  seen
-        1  Weir   at least 2.88   25%
-        2  Ford   at least 0.00   25%
-
-        """,
-    }
-  })
-}
-
-test "a scan with the wrong zone is counted each time, though its slot has another" with scenarios {
-  expected = """
-    2027-01-07 06:00:00 UTC to 2027-01-07 07:00:00 UTC
-    Slots with no scan: 0 of 1
-    Scans outside the period: 2 of 3
-    Cells with no data: 0 of 1
-    Cells with a gap: 0 of 1
-    Gauges under 5.00 mm: 1 of 1
-
-    """
-  with_tool(() => {
-    write_grid(1, 1)
-    write_file("gauges", "0.5 0.5 Weir\n")
-    write_file("a", row_scan(today("06:00"), "10"))
-    write_file("b", row_scan("2027-01-07T06:00:00+01:00", "50"))
-    expect run_with("--gauges gauges {period_until("07:00", 60)} --hide-under 5 a b b")
-      == CommandResult { stdout: expected }
-  })
-}
-
-type ScanHour = Int where 4 <= it <= 10
-type ScanHours = List<ScanHour> where 1 <= it.size <= 12
-
-test "each scan is either merged into its slot or counted as outside" (hours: ScanHours)
-    with scenarios {
-  with_tool(() => {
-    // Each scan sees a cell of its own, whose gauge shows whether it was merged.
-    write_grid(1, hours.size)
-    var gauges = "", names = ""
-    for row, hour in hours {
-      gauges.add("0.5 {row}.5 Weir\n")
-      write_file("s{row}", row_scan(today("{hour.zero_pad(2)}:00"), "23", north: "{row}.5"))
-      names.add(" s{row}")
-    }
-
-    write_file("gauges", gauges)
-    [summary, table] = paragraphs(
-      run_with("--gauges gauges --zoom 2 {period_until("09:00", 60)}{names}")
-    ) else panic("there's a summary and a table")
-    is_merged = table[1..].map(row => row.ends_with("at least 1.00 33%"))
-    expect is_merged == hours.map(hour => 6 <= hour < 9)
-
-    skipped = is_merged.count(merged => not merged)
-    counted = if skipped == 0 { "" } else { "Scans outside the period: {skipped} of {hours.size}" }
-    expect summary[2..summary.size - 2].join("\n") == counted
-  })
-}
-
-test "a period with no scan in it is all no data, and its counts have commas" with scenarios {
-  with_tool(() => {
-    write_grid(1000, 2)
-    period = "--from 9999-12-01T00:59:59.5+01:00 --to 9999-12-31T23:59:59.5Z --every 1"
-    expect run_with(period + " west".repeat(1001)) == CommandResult {
-      stdout: """
-        9999-11-30 23:59:59.500 UTC to 9999-12-31 23:59:59.500 UTC
-        Slots with no scan: 44,640 of 44,640
-        Scans outside the period: 1,001 of 1,001
-        Cells with no data: 2,000 of 2,000
-        Cells with a gap: 0 of 2,000
-
-        """,
-    }
-
-    // The default zoom would be 1 without a period.
-    expect read_picture(2, 2).width == 2000
-  })
-}
-
-test "a scan between slots is refused, and so is a bad one outside the period" with scenarios {
-  with_three_slots(() => {
-    write_file("0615", row_scan(today("06:15"), "40 M 23 M B M -30"))
-    expect run_three_slots("0615")
-      == refused("0615 is for 2027-01-07 06:15:00 UTC, which is between two of the period's slots")
-
-    write_file("cut", row_scan(today("05:00"), "40").replace("end", ""))
-    expect run_three_slots("cut")
-      == refused("cut: there's no \"end\" line, so the scan may be incomplete")
-    expect read_file_bytes("map") is none
-  })
-}
-
-test "totals need 2 pixels a cell, and a law whose sums fit" with scenarios {
-  with_three_slots(() => {
-    expect run_three_slots("--zoom 1") == refused("with a period, --zoom has to be at least 2")
-    expect run_three_slots("--zoom 2501") == refused("--zoom can be at most 2500 for this grid")
-    expect run_with("-b 0.46 0600").exit_code == 0
-    expect run_three_slots("-b 0.46") == refused("-a and -b give totals that are too large to hold")
-
-    write_grid(1, 5001)
-    expect run_three_slots("--bare")
-      == refused("with a period, a grid can be at most 5000 cells each way")
-    write_grid(1, 5000)
-    expect run_three_slots("--bare").exit_code == 0
-  })
-}
-
-test "the catchments' table follows the gauges', and they aren't drawn" with scenarios {
-  with_three_slots(() => {
-    write_file("catchments", "# None yet.\n")
-    expect run_three_slots("--catchments catchments").stdout == three_slots_table
-    without = read_file_bytes("map")
-
-    write_file("catchments", upper_otter)
-    table = "catchment               mm  seen\nUpper Otter  at least 3.05   83%\n"
-    expect run_three_slots("--catchments catchments")
-      == CommandResult { stdout: "{three_slots_table}\n{table}" }
-    expect read_file_bytes("map") == without
-  })
-}
-
-test "a catchment's total is the mean of unrounded totals" with scenarios {
-  with_weir_and_ford(() => {
-    write_file("catchments", catchment_text("Both", "0 0, 2 0, 2 1, 0 1"))
-    write_file("0", row_scan(today("06:00"), "23 M 3.5"))
-    write_file("1", row_scan(today("06:05"), "23 M -30"))
-    write_file("2", row_scan(today("06:10"), "23 M -30"))
-    options = "--gauges gauges --catchments catchments {period_until("06:15", 5)} --bare --zoom 2"
-    expect run_with("{options} 0 1 2") == CommandResult {
-      stdout: """
-        2027-01-07 06:00:00 UTC to 2027-01-07 06:15:00 UTC
-        Slots with no scan: 0 of 3
-        Cells with no data: 0 of 2
-        Cells with a gap: 0 of 2
-
-        #  gauge    mm  seen
-        1  Weir   0.25  100%
-        2  Ford   0.01  100%
-
-        catchment    mm  seen
-        Both       0.13  100%
-
-        """,
-    }
-  })
-}
-
-test "catchments may overlap and have any shape, and need no gauges" with scenarios {
-  with_tool(() => {
-    write_grid(3, 2)
-    write_file(
-      "catchments",
-      [
-        catchment_text("Wedge", "0 0, 2 0, 0 2"),
-        catchment_text("Whole basin", "0 0, 0 2, 3 2, 3 0"),
-        catchment_text("Behind the ridge", "2 1, 3 1, 2.5 2"),
-        catchment_text("Horseshoe", "0 0, 3 0, 3 1, 2 1, 2 0.2, 1 0.2, 1 2, 0 2"),
-      ].join(""),
-    )
-    write_file("south", row_scan(today("06:00"), "40 M 30 M 50"))
-    write_file("north", row_scan(today("06:00"), "23 M -30 M B", north: "1.5"))
-    expect run_with("--catchments catchments {period_until("07:00", 60)} south north")
-      == CommandResult {
-        stdout: """
-          2027-01-07 06:00:00 UTC to 2027-01-07 07:00:00 UTC
-          Slots with no scan: 0 of 1
-          Cells with no data: 1 of 6
-          Cells with a gap: 0 of 6
-
-          catchment                     mm  seen
-          Wedge                       5.09  100%
-          Whole basin       at least 10.65   83%
-          Behind the ridge         no data    0%
-          Horseshoe                  20.38  100%
-
-          """,
-      }
-  })
-}
-
-test "an outline whose sides cross is refused by name" with scenarios {
-  otter = "26 40, 42 34, 52 46, 48 60, 32 56"
-  brook = "68 36, 100 38, 106 58, 80 64"
-  joined = "{otter}, {brook}"
-  swapped = otter.replace("52 46, 48 60", "48 60, 52 46")
-  with_three_slots(() => {
-    write_grid(120, 90)
-    for corners in [joined, swapped] {
-      write_file("catchments", catchment_text("Upper Otter", corners))
-      expect run_three_slots("--catchments catchments")
-        == refused("catchments:1: Upper Otter has two sides that cross")
-    }
-
-    // Here one of the two is the side from the last corner to the first.
-    write_file("catchments", upper_otter + catchment_text("Tanners Brook", "2 0, 4 0, 2 2, 4 2"))
-    expect run_three_slots("--catchments catchments")
-      == refused("catchments:6: Tanners Brook has two sides that cross")
-    expect read_file_bytes("map") is none
-  })
-}
-
-test "sides may touch or run along each other, and corners may repeat" with scenarios {
-  outlines = [
-    catchment_text("Closed twice", "0 0, 2 0, 2 0, 2 1, 0 1, 0 0"),
-    catchment_text("Two fields", "0 0, 1 0, 1 1, 2 1, 2 2, 1 2, 1 1, 0 1"),
-    catchment_text("Notch", "0 0, 4 0, 4 2, 2 0, 0 2"),
-    catchment_text("Spur", "3 0, 4 0, 4 1, 3 1, 3 0.2, 2 0.2, 3 0.2"),
-  ]
-
-  expected = """
-    2027-01-07 06:00:00 UTC to 2027-01-07 07:00:00 UTC
-    Slots with no scan: 0 of 1
-    Cells with no data: 0 of 8
-    Cells with a gap: 0 of 8
-
-    catchment        mm  seen
-    Closed twice   7.13  100%
-    Two fields     5.77  100%
-    Notch         12.74  100%
-    Spur           1.00  100%
-
-    """
-  with_tool(() => {
-    write_grid(4, 2)
-    write_file("catchments", outlines.join(""))
-    write_file("south", row_scan(today("06:00"), "40 M 30 M 50 M 23"))
-    write_file("north", row_scan(today("06:00"), "23 M -30 M 30 M 40", north: "1.5"))
-    expect run_with("--catchments catchments {period_until("07:00", 60)} south north")
-      == CommandResult { stdout: expected }
-  })
-}
-
-test "catchments need a period, have to be on the grid, and are never saved over" with scenarios {
-  with_three_slots(() => {
-    write_file("catchments", upper_otter + catchment_text("Lower Otter", "2 0, 4.001 0, 4 1"))
-    expect run_three_slots("--catchments catchments")
-      == refused("catchments:6: Lower Otter has a corner beyond the grid's edges")
-    expect run_with("--catchments catchments 0600")
-      == refused("--catchments needs --from, --to and --every")
-    expect read_file_bytes("map") is none
-
-    write_file("map", "")
-    expect run_three_slots("--catchments map")
-      == refused("--out would overwrite map, which is an input")
-  })
-}
 
 // Four cells with a gauge in each. `a` is a slot by itself, and `0600` and `0630` make a period.
 fn with_quiet_river(scene: fn()) {
