@@ -1,10 +1,6 @@
-const sample = "southwest -5 10.5\ncell 0.25\ncolumns 40\nrows 30\n"
+import ./samples { Sample }
 
-// The failure for the sample with one change, as "line: message".
-fn refusal(from: Str, to: Str) -> Text {
-  _ = parse(sample.replace(from, to)) catch e { return "{e.line else 0}: {e.message}" }
-  "accepted"
-}
+const sample = Sample { text: "southwest -5 10.5\ncell 0.25\ncolumns 40\nrows 30\n", parse }
 
 test "any grid reads back as it was written" (grid: Grid) {
   corner = "southwest {grid.southwest.east} {grid.southwest.north}"
@@ -13,13 +9,13 @@ test "any grid reads back as it was written" (grid: Grid) {
 
 test "each line is needed, once" {
   key = each("southwest", "cell", "columns", "rows")
-  expect refusal(key, "# {key}") == "0: there's no \"{key}\" line"
-  expect refusal("columns", "rows") == "4: there's already a \"rows\" line"
-  expect refusal("cell", "size").starts_with("2: expected \"southwest EAST NORTH\"")
+  expect sample.refusal(key, "# {key}") == "0: there's no \"{key}\" line"
+  expect sample.refusal("columns", "rows") == "4: there's already a \"rows\" line"
+  expect sample.refusal("cell", "size").starts_with("2: expected \"southwest EAST NORTH\"")
 }
 
 test "a size that's out of range is refused" {
   count = each("0", "10001", "1.5")
-  expect refusal("40", count) == "3: expected a count from 1 to 10000, but found \"{count}\""
-  expect refusal("0.25", "0") == "2: expected km from 0.001 to 100000, but found \"0\""
+  expect sample.refusal("40", count) == "3: expected a count from 1 to 10000, but found \"{count}\""
+  expect sample.refusal("0.25", "0") == "2: expected km from 0.001 to 100000, but found \"0\""
 }

@@ -1,13 +1,12 @@
-const sample = "# Edit me.\nfrom 2.5 #FF0000\nno-data #303030\nfrom 0 #f0f1f2\n"
+import ./samples { Sample }
 
-// The failure for the sample with one change, as "line: message".
-fn refusal(from: Str, to: Str) -> Text {
-  _ = parse(sample.replace(from, to)) catch e { return "{e.line else 0}: {e.message}" }
-  "accepted"
+const sample = Sample {
+  text: "# Edit me.\nfrom 2.5 #FF0000\nno-data #303030\nfrom 0 #f0f1f2\n",
+  parse,
 }
 
 test "the bands are sorted as they're read" {
-  scale = parse(sample)
+  scale = parse(sample.text)
   expect scale.bands == [
     Band { from: 0, color: Color { red: 240, green: 241, blue: 242 } },
     Band { from: 2.5, color: Color { red: 255, green: 0, blue: 0 } },
@@ -17,17 +16,19 @@ test "the bands are sorted as they're read" {
 
 test "a bad line is refused" {
   color = each("#f00", "ff00000", "#ff00000", "#gg0000", "#+f0000")
-  expect refusal("#FF0000", color) == "2: expected a color such as #2f80d0, but found \"{color}\""
-  expect refusal("2.5", "-1") == "2: expected a rain rate of 0 or more, but found \"-1\""
-  expect refusal("from 2.5", "2.5").starts_with("2: expected \"from RATE")
-  expect refusal("from 0", "no-data") == "4: there's already a \"no-data\" line"
+  expect sample.refusal("#FF0000", color)
+    == "2: expected a color such as #2f80d0, but found \"{color}\""
+  expect sample.refusal("2.5", "-1") == "2: expected a rain rate of 0 or more, but found \"-1\""
+  expect sample.refusal("from 2.5", "2.5").starts_with("2: expected \"from RATE")
+  expect sample.refusal("from 0", "no-data") == "4: there's already a \"no-data\" line"
 }
 
 test "a scale that can't be painted with is refused, with the reason" {
-  expect refusal("no-data", "#") == "0: there's no \"no-data\" line"
-  expect refusal("from 0", "from 1") == "0: there's no band from 0, so dry air has no color"
-  expect refusal("2.5", "0.0") == "0: two bands start at 0.00"
-  expect refusal("#f0f1f2", "#404040") == "0: the color from 0.00 looks too much like no data"
+  expect sample.refusal("no-data", "#") == "0: there's no \"no-data\" line"
+  expect sample.refusal("from 0", "from 1") == "0: there's no band from 0, so dry air has no color"
+  expect sample.refusal("2.5", "0.0") == "0: two bands start at 0.00"
+  expect sample.refusal("#f0f1f2", "#404040")
+    == "0: the color from 0.00 looks too much like no data"
 }
 
 test "dry air that looks like no data is refused, though one channel is far off" {
