@@ -1,11 +1,8 @@
 import ./echo { Gate }
 import ./grid { Coordinate }
 import ./period { Minutes }
-import ./ray { Ray, Sweep }
+import ./strips { eastward, strip }
 import ./total { Depth }
-
-// One row of four cells, each 1 km square.
-const strip = Grid { southwest: Place { east: 0, north: 0 }, cell_size: 1, columns: 4, rows: 1 }
 
 fn period_of(slot_count: Int, step: Minutes) -> Period {
   Period(Moment.epoch(), Moment.epoch() + 1m * step * slot_count, step)
@@ -13,10 +10,8 @@ fn period_of(slot_count: Int, step: Minutes) -> Period {
 
 // Each slot has a gate for each cell of the strip.
 fn add_up(period: Period, law: RainLaw, slots: [List<Gate>]) -> Rainfall {
-  site = Place { east: 0, north: 0.5 }
-  sweep = Sweep { site, elevation: 0, beam_width: 0.001, start: 0, gate_length: 1 }
   var rainfall = Rainfall(strip, period, law)
-  for gates in slots { rainfall.add_slot(Mosaic(strip, [Ray(sweep, 90, gates)])) }
+  for gates in slots { rainfall.add_slot(Mosaic(strip, [eastward(gates)])) }
   rainfall
 }
 

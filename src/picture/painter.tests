@@ -1,7 +1,6 @@
-import mosaic/echo { Gate }
-import mosaic/grid { Coordinate, Place }
+import mosaic/grid { Place }
 import mosaic/period { Period }
-import mosaic/ray { Ray, Sweep }
+import mosaic/strips { eastward }
 import ./scale { Band, Hatch }
 
 const dry = Color { red: 255, green: 255, blue: 255 }
@@ -9,15 +8,9 @@ const wet = Color { red: 0, green: 0, blue: 255 }
 const hatch: Hatch = Hatch(Color { red: 48, green: 48, blue: 48 })
 const basin = Grid { southwest: Place { east: 0, north: 0 }, cell_size: 1, columns: 3, rows: 2 }
 
-// The beam is so narrow that no gate curves back into the cell before its own.
-fn eastward(north: Coordinate, take gates: List<Gate>) -> Ray {
-  site = Place { east: 0, north }
-  Ray(Sweep { site, elevation: 0, beam_width: 0.001, start: 0, gate_length: 1 }, 90, gates)
-}
-
 fn sketch(zoom: Zoom) -> Text {
-  north = eastward(1.5, [:valid(40), :valid(-30), :blocked])
-  south = eastward(0.5, [:missing, :valid(39.99), :valid(60)])
+  north = eastward([:valid(40), :valid(-30), :blocked], north: 1.5)
+  south = eastward([:missing, :valid(39.99), :valid(60)], north: 0.5)
   scale = Scale([Band { from: 0, color: dry }, Band { from: 11.53, color: wet }], hatch)
   as_text(paint_map(Mosaic(basin, [north, south]), RainLaw(200, 1.6), scale, zoom))
 }
@@ -56,8 +49,8 @@ test "the default zoom is always allowed" (grid: Grid) {
 
 // Two slots of half an hour. The north row is seen in both, and the south row only in the first.
 fn sketch_totals(zoom: Zoom) -> Text {
-  north = eastward(1.5, [:valid(40), :valid(-30), :blocked])
-  south = eastward(0.5, [:valid(40), :valid(39.99), :valid(-30)])
+  north = eastward([:valid(40), :valid(-30), :blocked], north: 1.5)
+  south = eastward([:valid(40), :valid(39.99), :valid(-30)], north: 0.5)
   period = Period(Moment.epoch(), Moment.epoch() + 1h, 30)
   var rainfall = Rainfall(basin, period, RainLaw(200, 1.6))
   rainfall.add_slot(Mosaic(basin, [north, south]))
