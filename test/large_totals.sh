@@ -1,29 +1,18 @@
 #!/bin/sh
 # Runs the built program, $PROGRAM, on the largest grid and the longest period that totals allow.
 set -eu
+. "$(dirname "$0")/helpers.sh"
 scale=$(dirname "$0")/../sample/rain.scale
 
 totals() {
   "$PROGRAM" --scale "$scale" --gauges gauges --catchments catchments -o map.ppm "$@" > table
 }
 
-expect_line() {
-  grep -q -- "$1" table || { echo "expected '$1', but got: $(cat table)"; exit 1; }
-}
-
 printf '299 299 Far\n' > gauges
 
 # The largest grid, with one slot of three missing. One catchment is the whole grid, and
 # the other is a comb of 10,000 corners, whose every tooth crosses every row.
-for hour in 06 07; do
-  awk -v hour=$hour 'BEGIN {
-    for (i = 0; i < 1000; i++) gates = gates " 30"
-    print "slot 2027-01-07T" hour ":00:00Z\nsite 150 150"
-    print "sweep elevation 0 beam 1 start 0 length 0.25 gates 1000"
-    for (ray = 0; ray < 360; ray++) print "ray " ray gates
-    print "end"
-  }' > $hour.scan
-done
+for hour in 06 07; do scan $hour 150 150 1 30 > $hour.scan; done
 printf 'southwest 0 0\ncell 0.06\ncolumns 5000\nrows 5000\n' > grid
 printf 'catchment All\ncorner 0 0\ncorner 300 0\ncorner 300 300\ncorner 0 300\n' > catchments
 awk 'BEGIN {
