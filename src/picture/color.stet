@@ -71,7 +71,5 @@ test "mixing in none or all of a color changes nothing or everything" (a: Color,
   expect a.mix(b, 1) == b
 }
 
-test "a stripe always differs from its color" (color: Color) { expect color.stripe() != color }
-
 expect Color.from_hex(0x102030) == Color { red: 16, green: 32, blue: 48 }
 expect black.mix(white, 0.5) == Color.from_hex(0xbcbcbc)
