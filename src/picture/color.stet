@@ -19,6 +19,14 @@ const clear_distance = 0.1
 // The share of white that a lit room adds to a screen. It makes the darkest colors look alike.
 const glare: F32 = 0.05
 
+// The shares of white and of black that make a stripe. They're small because every band has to
+// stand out from the stripes too, but they give any color a contrast ratio of at least 1.15.
+const stripe_lightening: F32 = 0.05
+const stripe_darkening: F32 = 0.35
+
+// A little white shows less on a lighter color, and falls short of that ratio just above this.
+const dark_luminance_limit: F32 = 0.2
+
 pub fn Color.from_hex(rgb: u32) -> Color {
   Color { red: u8.wrap(rgb >> 16), green: u8.wrap(rgb >> 8), blue: u8.wrap(rgb) }
 }
@@ -58,8 +66,9 @@ pub fn Color.mix(self, other: Color, share: F32) -> Color {
 // A neighboring shade that shows up as stripes: lighter on a dark color, and darker on a light one.
 pub fn Color.stripe(self) -> Color {
   light = @light()
-  luminance = 0.2126 * light.r + 0.7152 * light.g + 0.0722 * light.b
-  if luminance < 0.2 { @mix(white, 0.05) } else { @mix(black, 0.35) }
+  luminance = 0.2126 * light.r + 0.7152 * light.g + 0.0722 * light.b  // These are sRGB's weights.
+  is_dark = luminance < dark_luminance_limit
+  if is_dark { @mix(white, stripe_lightening) } else { @mix(black, stripe_darkening) }
 }
 
 fn Color.light(self) -> Rgb {

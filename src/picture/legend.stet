@@ -5,7 +5,7 @@ import mosaic/rain { Rate }
 import ./canvas { Canvas }
 import ./color { Color, black, white }
 import ./font { can_draw, draw_text, text_height, text_width }
-import ./painter { is_dot }
+import ./painter { is_dot_in_pattern }
 import ./scale { Scale }
 
 // In pixels.
@@ -129,7 +129,7 @@ fn Meaning.color_at(self, x: Size, y: Size, shades: Scale) -> Color {
       shades.band_for(from + offset).color
     }
     // The dots may be on any band, so they're shown on them all.
-    :gap if is_dot(swatch_height, x, y) => shades.no_data.ground
+    :gap if is_dot_in_pattern(x, y) => shades.no_data.ground
     :gap => shades.bands[x * shades.bands.size / @width()].color
     :no_data => shades.no_data.color_at(x, y)
   }

@@ -95,12 +95,20 @@ pub proof fn no_data_never_looks_seen(
 // A cell with a gap needs room for a dot beside its middle.
 pub const min_totals_zoom = 2
 
-// Whether a pixel of a cell with a gap is a dot. x and y count from the cell's top left corner. The
-// dots are laid out from the middle, so that some show inside a gauge's ring at any zoom.
+const dot_spacing = 3  // pixels
+
+// Whether the pattern that marks a gap has a dot this many pixels from any one of its dots.
+internal fn is_dot_in_pattern(across: Int, down: Int) -> Bool {
+  across.floor_mod(dot_spacing) == 0 and down.floor_mod(dot_spacing) == 0
+}
+
+// Whether a pixel of a cell with a gap is a dot. x and y count from the cell's top left corner.
 pub fn is_dot(zoom: Zoom, x: Size, y: Size) -> Bool {
+  // One dot touches the cell's middle, so that it shows inside a gauge's ring at any zoom. It's
+  // below and to the right, unless the cell is so small that its middle is its last pixel.
   middle = zoom / 2
-  if zoom == 2 { return x == 0 and y == 0 }
-  (x - middle).floor_mod(3) == 1 and (y - middle).floor_mod(3) == 1
+  dot = if middle + 1 < zoom { middle + 1 } else { middle - 1 }
+  is_dot_in_pattern(x - dot, y - dot)
 }
 
 // The scale's bounds are read as mm.
