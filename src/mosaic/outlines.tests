@@ -1,5 +1,6 @@
 // A slow model of which outlines cross and which cells they hold, written from the tickets, and
-// outlines to try it on. It must call nothing in catchment.stet, or it would share its slips.
+// outlines to try it on. It must call nothing in catchment.stet or crossing.stet, or it would share
+// their slips.
 import random { Rng }
 import ./grid { Coordinate, Grid, Place, Position }
 
