@@ -33,9 +33,9 @@ internal fn Line.expected(self, wanted: Str, found: Str) -> BadInput {
 }
 
 // Fills in a value that a file may give only once.
-internal fn Line.set_once<T: Owned>(self, edit slot: T?, take value: T) {
-  if slot is not none { fail @error("there's already a \"{@words[0]}\" line") }
-  slot = value
+internal fn Line.set_once<T: Owned>(self, edit setting: T?, take value: T) {
+  if setting is not none { fail @error("there's already a \"{@words[0]}\" line") }
+  setting = value
 }
 
 internal fn Line.decimal<D: Decimal>(self, word: Str) -> D {

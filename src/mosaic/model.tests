@@ -1,4 +1,4 @@
-// A slow model of the mosaic, written from SPEC.md and NOTES.md, and scenes to try it on.
+// A slow model of the mosaic, written from the rules. scenes.tests makes up scenes to try it on.
 // It must call nothing in ray.stet, wedge.stet or composite.stet, or it would share their slips.
 import ./echo { Cell, Dbz, Gate }
 import ./grid { Grid, Position }

@@ -1,7 +1,10 @@
-// One ray of a sweep, and which of its gates cover which cells.
+// One ray of a sweep: which of its gates count, and which cells they cover.
 //
 // A gate's footprint is a piece of a ring: as wide as the beam, and from the gate's near range to
 // its far one, measured along the ground. It covers each cell that it overlaps.
+//
+// A weak gate that's high above its radar may have passed over the rain, so it becomes a missing
+// one as the ray is made.
 pub module
 
 import ./echo { Dbz, Gate }

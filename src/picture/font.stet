@@ -1,4 +1,5 @@
-// Just enough of a font for a legend: digits, a period, "mm/h", "no data" and "gap: at least".
+// Just enough of a font for the legend and the markers: numbers, "mm/h", "no data",
+// "gap: at least", and times such as "2027-01-07 06:00:00 UTC", with "to" between two of them.
 import ./canvas { Canvas }
 import ./color { Color }
 
