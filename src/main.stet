@@ -277,13 +277,13 @@ fn map_one_slot(options: Options, setup: Setup) -> Results {
     painter.paint_map(mosaic, law, shades, zoom)
   } else {
     places = gauges.map(gauge => gauge.place)
-    sheet.draw(mosaic, law, scale, shades, zoom, places, report.slot_name(scan.slot))
+    sheet.draw_rates(mosaic, law, scale, shades, zoom, places, report.slot_name(scan.slot))
   }
 
   Results {
     picture,
-    summary: report.summary(scan.slot, mosaic),
-    tables: [report.gauge_table(gauges, mosaic, law)],
+    summary: report.slot_summary(scan.slot, mosaic),
+    tables: [report.gauge_rates(gauges, mosaic, law)],
   }
 }
 
@@ -350,7 +350,7 @@ fn run(options: Options) {
     some(asked) => add_up_period(options, setup, asked)
   }
 
-  text = tables.below(results.summary, results.tables, hide_under)
+  text = tables.printout(results.summary, results.tables, hide_under)
   save_picture(results.picture, options.out.path())
   io.write_stdout(text) catch e { fail Failure.write_failed(e.unquoted()) }
 }

@@ -14,12 +14,12 @@ import ./tables { Rain, Row, Table }
 // A time slot, as in "2027-01-07 06:00:00 UTC".
 pub fn slot_name(slot: Moment) -> Text { "{time.date(slot)} {time.time_of_day(slot)} UTC" }
 
-pub fn summary(slot: Moment, mosaic: Mosaic) -> Text {
+pub fn slot_summary(slot: Moment, mosaic: Mosaic) -> Text {
   cells = mosaic.grid.columns * mosaic.grid.rows
   "{slot_name(slot)}\n" + count_line("Cells with no data", mosaic.count_no_data(), cells)
 }
 
-pub fn gauge_table(gauges: [Gauge], mosaic: Mosaic, law: RainLaw) -> Table {
+pub fn gauge_rates(gauges: [Gauge], mosaic: Mosaic, law: RainLaw) -> Table {
   // Each gauge has a row, with its number, its name and its own cell's values.
   claim result.rows.size == gauges.size
   claim every index, gauge in gauges {

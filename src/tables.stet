@@ -70,7 +70,8 @@ fn Table.text(self, hide_under: Amount?) -> Text {
   "\n" + unicode.format_table([@heading] + shown.map(row => row.words), @alignments)
 }
 
-pub fn below(summary: Str, tables: [Table], hide_under: Amount?) -> Text {
+// All that a run prints: the summary, the counts of the rows that are left out, and the tables.
+pub fn printout(summary: Str, tables: [Table], hide_under: Amount?) -> Text {
   var text = Text(summary)
   if hide_under is some(amount) {
     for table in tables { text += table.count_line(amount) }

@@ -43,7 +43,7 @@ pub fn add_legend(
   title: Str,
   scale: Scale,
   shades: Scale,
-  subject: Subject = :rates,
+  subject: Subject,
 ) -> Canvas {
   require can_draw(title)
 

@@ -29,7 +29,7 @@ test "the legend shows every band and no data, and leaves the map as it was" (
 ) {
   scale = scale_from(bounds)
   map = Canvas(map_width, 2, (x, y) => Color { red: u8(x), green: u8(y), blue: 99 })
-  sheet = add_legend(map, title, scale, scale)
+  sheet = add_legend(map, title, scale, scale, :rates)
   for x in 0..map.width { expect sheet.pixel(x, 1) == map.pixel(x, 1) }
   expect sheet.pixel(sheet.width - 1, 1) == hatch.color_at(sheet.width - 1, 1)
 
@@ -41,7 +41,7 @@ test "the legend shows every band and no data, and leaves the map as it was" (
 test "the legend of a blended map shows its shades" {
   scale = scale_from([1, 7, 20])
   shades = scale.blended()
-  shown = colors_below(add_legend(Canvas(1, 1, (_, _) => white), title, scale, shades), 1)
+  shown = colors_below(add_legend(Canvas(1, 1, (_, _) => white), title, scale, shades, :rates), 1)
   expect shades.bands.all(band => shown.has(band.color))
 }
 
@@ -53,7 +53,7 @@ test "a band is labeled with its lower bound, and a full row wraps" {
 
 test "each swatch has the color of the band that's named below it" {
   scale = scale_from([20, 0.5, 7])
-  sheet = add_legend(Canvas(400, 1, (_, _) => white), title, scale, scale)
+  sheet = add_legend(Canvas(400, 1, (_, _) => white), title, scale, scale, :rates)
   for at, label in ["0", "0.5", "7", "20"] {
     left = 12 + 60 * at
     for x in 1..60 { expect sheet.pixel(left + x, 45) == scale.bands[at].color }

@@ -1,4 +1,4 @@
-// Paints a mosaic, or a period's totals, as a map, with north at the top.
+// Paints one slot's rates, or a period's totals, as a map, with north at the top.
 pub module
 
 import mosaic/composite { Mosaic }
@@ -61,12 +61,12 @@ pub fn paint_map(mosaic: Mosaic, law: RainLaw, scale: Scale, zoom: Zoom) -> Canv
 
   Grid { columns, rows, .. } = mosaic.grid
   Canvas(columns * zoom, rows * zoom, (x, y) => {
-    color_of(mosaic.rows[rows - 1 - y / zoom][x / zoom], law, scale, x, y)
+    color_of_rate(mosaic.rows[rows - 1 - y / zoom][x / zoom], law, scale, x, y)
   })
 }
 
 // The color of a pixel that's in this cell.
-fn color_of(cell: Cell, law: RainLaw, scale: Scale, x: Size, y: Size) -> Color {
+fn color_of_rate(cell: Cell, law: RainLaw, scale: Scale, x: Size, y: Size) -> Color {
   claim if cell is :seen(dbz) { result == scale.band_for(law.rate(dbz)).color }
   claim if cell is :no_data {
     result == scale.no_data.ground or result == scale.no_data.stripe
@@ -88,8 +88,8 @@ pub proof fn no_data_never_looks_seen(
 ) {
   require seen is not :no_data
 
-  claim color_of(:no_data, law, scale, here.0, here.1)
-    .stands_out_from(color_of(seen, law, scale, there.0, there.1))
+  claim color_of_rate(:no_data, law, scale, here.0, here.1)
+    .stands_out_from(color_of_rate(seen, law, scale, there.0, there.1))
 }
 
 // A cell with a gap needs room for a dot beside its middle.

@@ -14,8 +14,8 @@ import ./painter {
 }
 import ./scale { Scale }
 
-// Whether a picture shows, at a gauge that's on the map, the same cell as the table does.
-pub spec fn shows_gauge(
+// Whether a picture shows, at a gauge that's on the map, the same rate as the table does.
+pub spec fn shows_rate(
   picture: Canvas,
   mosaic: Mosaic,
   law: RainLaw,
@@ -29,7 +29,7 @@ pub spec fn shows_gauge(
 }
 
 // `scale` has the bands to label, and `shades` is the scale to paint with.
-pub fn draw(
+pub fn draw_rates(
   mosaic: Mosaic,
   law: RainLaw,
   scale: Scale,
@@ -40,12 +40,12 @@ pub fn draw(
 ) -> Canvas {
   require zoom <= max_zoom(mosaic.grid)
 
-  claim every place in gauges { shows_gauge(result, mosaic, law, shades, zoom, place) }
+  claim every place in gauges { shows_rate(result, mosaic, law, shades, zoom, place) }
 
   map = paint_map(mosaic, law, shades, zoom)
   spec bare = map
   sheet = annotate(map, mosaic.grid, zoom, gauges, title, scale, shades, :rates)
-  prove every place in gauges { shows_gauge(sheet, mosaic, law, shades, zoom, place) } by {
+  prove every place in gauges { shows_rate(sheet, mosaic, law, shades, zoom, place) } by {
     if middle_of(mosaic.grid, zoom, place) is some((x, y)) {
       cell = cell_under(mosaic, zoom, x, y)
       prove mosaic.cell_at(place) == cell
