@@ -9,7 +9,7 @@ import mosaic/period { Period }
 import mosaic/rain { RainLaw }
 import mosaic/rainfall { Rainfall }
 import mosaic/total { Total }
-import ./tables { Rain, Row, Table }
+import ./tables { Rain, Row, Table, count_line }
 
 // A time slot, as in "2027-01-07 06:00:00 UTC".
 pub fn slot_name(slot: Moment) -> Text { "{time.date(slot)} {time.time_of_day(slot)} UTC" }
@@ -84,10 +84,6 @@ pub fn period_summary(rainfall: Rainfall, scans_outside: Size, scans: Size) -> T
 
   text += count_line("Cells with no data", rainfall.count_no_data(), cells)
   text + count_line("Cells with a gap", rainfall.count_gaps(), cells)
-}
-
-fn count_line(label: Str, count: Int, all: Int) -> Text {
-  "{label}: {count.with_commas()} of {all.with_commas()}\n"
 }
 
 pub fn gauge_totals(gauges: [Gauge], rainfall: Rainfall) -> Table {

@@ -1,4 +1,4 @@
-// The tables that are printed below the summary, and which of their rows are left out.
+// Lays out what a run prints, and decides which rows of its tables are left out.
 import unicode { Align }
 
 // In mm/h or in mm, whichever the table has.
@@ -57,10 +57,14 @@ pub proof fn higher_amount_brings_no_row_back(table: Table, lower: Amount, highe
   claim every row in table.shown_rows(higher) { table.shown_rows(lower).has(row) }
 }
 
-fn Table.count_line(self, amount: Amount) -> Text {
+// A line of the summary, as in "Cells with no data: 6,248 of 43,200".
+pub fn count_line(label: Str, count: Int, all: Int) -> Text {
+  "{label}: {count.with_commas()} of {all.with_commas()}\n"
+}
+
+fn Table.line_for_hidden_rows(self, amount: Amount) -> Text {
   if @rows.is_empty() { return "" }
-  under = @count_under(amount).with_commas()
-  "{@title} under {amount} {@unit}: {under} of {@rows.size.with_commas()}\n"
+  count_line("{@title} under {amount} {@unit}", @count_under(amount), @rows.size)
 }
 
 // A table with no rows is left out, along with its blank line.
@@ -74,7 +78,7 @@ fn Table.text(self, hide_under: Amount?) -> Text {
 pub fn printout(summary: Str, tables: [Table], hide_under: Amount?) -> Text {
   var text = Text(summary)
   if hide_under is some(amount) {
-    for table in tables { text += table.count_line(amount) }
+    for table in tables { text += table.line_for_hidden_rows(amount) }
   }
 
   for table in tables { text += table.text(hide_under) }
