@@ -274,7 +274,7 @@ fn map_one_slot(options: Options, setup: Setup) -> Results {
 
   mosaic = Mosaic(grid, scan.rays)
   picture = if options.bare {
-    painter.paint_map(mosaic, law, shades, zoom)
+    painter.paint_rates(mosaic, law, shades, zoom)
   } else {
     places = gauges.map(gauge => gauge.place)
     sheet.draw_rates(mosaic, law, scale, shades, zoom, places, report.slot_name(scan.slot))

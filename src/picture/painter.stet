@@ -32,7 +32,7 @@ pub spec fn cell_under(mosaic: Mosaic, zoom: Zoom, x: Size, y: Size) -> Cell {
 }
 
 // A cell that was seen has its band's color, and one that wasn't has either shade of no data.
-pub spec fn is_color_of(color: Color, cell: Cell, law: RainLaw, scale: Scale) -> Bool {
+pub spec fn is_color_of_rate(color: Color, cell: Cell, law: RainLaw, scale: Scale) -> Bool {
   opaque
   match cell {
     :seen(dbz) => color == scale.band_for(law.rate(dbz)).color
@@ -40,14 +40,14 @@ pub spec fn is_color_of(color: Color, cell: Cell, law: RainLaw, scale: Scale) ->
   }
 }
 
-pub fn paint_map(mosaic: Mosaic, law: RainLaw, scale: Scale, zoom: Zoom) -> Canvas {
+pub fn paint_rates(mosaic: Mosaic, law: RainLaw, scale: Scale, zoom: Zoom) -> Canvas {
   require zoom <= max_zoom(mosaic.grid)
 
   // Each cell is a square of `zoom` pixels in its own color, with north at the top.
   claim result.width == mosaic.grid.columns * zoom and result.height == mosaic.grid.rows * zoom
   claim every y in 0..result.height {
     every x in 0..result.width {
-      is_color_of(result.pixel(x, y), cell_under(mosaic, zoom, x, y), law, scale)
+      is_color_of_rate(result.pixel(x, y), cell_under(mosaic, zoom, x, y), law, scale)
     }
   }
 

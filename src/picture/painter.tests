@@ -12,7 +12,7 @@ fn sketch(zoom: Zoom) -> Text {
   north = eastward([:valid(40), :valid(-30), :blocked], north: 1.5)
   south = eastward([:missing, :valid(39.99), :valid(60)], north: 0.5)
   scale = Scale([Band { from: 0, color: dry }, Band { from: 11.53, color: wet }], hatch)
-  as_text(paint_map(Mosaic(basin, [north, south]), RainLaw(200, 1.6), scale, zoom))
+  as_text(paint_rates(Mosaic(basin, [north, south]), RainLaw(200, 1.6), scale, zoom))
 }
 
 // The map as text: . is dry, o is wet, and # and / are the two shades of no data.

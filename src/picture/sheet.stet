@@ -9,8 +9,8 @@ import ./canvas { Canvas }
 import ./legend { Subject, add_legend }
 import ./markers { is_same_around, mark, middle_of }
 import ./painter {
-  Zoom, cell_under, is_color_of, is_color_of_total, is_dot, max_zoom, min_totals_zoom, paint_map,
-  paint_totals,
+  Zoom, cell_under, is_color_of_rate, is_color_of_total, is_dot, max_zoom, min_totals_zoom,
+  paint_rates, paint_totals,
 }
 import ./scale { Scale }
 
@@ -25,7 +25,9 @@ pub spec fn shows_rate(
 ) -> Bool {
   cell = mosaic.cell_at(place) else return true
   (x, y) = middle_of(mosaic.grid, zoom, place) else return false
-  x < picture.width and y < picture.height and is_color_of(picture.pixel(x, y), cell, law, shades)
+  x < picture.width
+    and y < picture.height
+    and is_color_of_rate(picture.pixel(x, y), cell, law, shades)
 }
 
 // `scale` has the bands to label, and `shades` is the scale to paint with.
@@ -42,7 +44,7 @@ pub fn draw_rates(
 
   claim every place in gauges { shows_rate(result, mosaic, law, shades, zoom, place) }
 
-  map = paint_map(mosaic, law, shades, zoom)
+  map = paint_rates(mosaic, law, shades, zoom)
   spec bare = map
   sheet = annotate(map, mosaic.grid, zoom, gauges, title, scale, shades, :rates)
   prove every place in gauges { shows_rate(sheet, mosaic, law, shades, zoom, place) } by {
@@ -50,9 +52,9 @@ pub fn draw_rates(
       cell = cell_under(mosaic, zoom, x, y)
       prove mosaic.cell_at(place) == cell
       prove x < bare.width and y < bare.height
-      prove is_color_of(bare.pixel(x, y), cell, law, shades)
+      prove is_color_of_rate(bare.pixel(x, y), cell, law, shades)
       same_pixel(sheet, bare, x, y)
-      prove is_color_of(sheet.pixel(x, y), cell, law, shades)
+      prove is_color_of_rate(sheet.pixel(x, y), cell, law, shades)
     } else {
       prove mosaic.cell_at(place) is none
     }
