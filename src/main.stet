@@ -17,6 +17,7 @@ import mosaic/rainfall { Rainfall }
 import mosaic/ray { Ray }
 import picture/canvas { Canvas }
 import picture/painter { Zoom }
+import picture/palette { Palette }
 import picture/scale { Scale }
 import picture/sheet
 import ./report
@@ -61,14 +62,7 @@ Options is cli.Cli {
 type Failure = bad_input(Text) | write_failed(Text)
 
 // What a run goes by, whether it's for one slot or a period.
-data Setup {
-  law: RainLaw,
-  grid: Grid,
-  zoom: Zoom,
-  scale: Scale,
-  shades: Scale,
-  gauges: List<Gauge>,
-}
+data Setup { law: RainLaw, grid: Grid, zoom: Zoom, palette: Palette, gauges: List<Gauge> }
 
 // What a run saves and prints.
 data Results { picture: Canvas, summary: Text, tables: List<Table> }
@@ -200,8 +194,9 @@ fn choose_totals_zoom(asked: Zoom?, grid: Grid) -> Zoom {
   zoom
 }
 
-fn blend(scale: Scale) -> Scale {
-  scale.blended() catch e { fail Failure.bad_input("with --blend, {e.message()}") }
+fn choose_palette(scale: Scale, is_blended: Bool) -> Palette {
+  if not is_blended { return Palette.flat(scale) }
+  Palette.blended(scale) catch e { fail Failure.bad_input("with --blend, {e.message()}") }
 }
 
 fn refuse_to_overwrite_input(options: Options) {
@@ -268,16 +263,16 @@ fn check_out_early(options: Options) {
 }
 
 fn map_one_slot(options: Options, setup: Setup) -> Results {
-  Setup { law, grid, zoom, scale, shades, gauges } = setup
+  Setup { law, grid, zoom, palette, gauges } = setup
   scan = load_scans(options.scans)
   check_out_early(options)
 
   mosaic = Mosaic(grid, scan.rays)
   picture = if options.bare {
-    painter.paint_rates(mosaic, law, shades, zoom)
+    painter.paint_rates(mosaic, law, palette.shades, zoom)
   } else {
     places = gauges.map(gauge => gauge.place)
-    sheet.draw_rates(mosaic, law, scale, shades, zoom, places, report.slot_name(scan.slot))
+    sheet.draw_rates(mosaic, law, palette, zoom, places, report.slot_name(scan.slot))
   }
 
   Results {
@@ -288,7 +283,7 @@ fn map_one_slot(options: Options, setup: Setup) -> Results {
 }
 
 fn add_up_period(options: Options, setup: Setup, period: Period) -> Results {
-  Setup { law, grid, zoom, scale, shades, gauges } = setup
+  Setup { law, grid, zoom, palette, gauges } = setup
   var rainfall = Rainfall(grid, period, law) catch _ {
     fail Failure.bad_input("-a and -b give totals that are too large to hold")
   }
@@ -306,10 +301,10 @@ fn add_up_period(options: Options, setup: Setup, period: Period) -> Results {
   }
 
   picture = if options.bare {
-    painter.paint_totals(rainfall, shades, zoom)
+    painter.paint_totals(rainfall, palette.shades, zoom)
   } else {
     places = gauges.map(gauge => gauge.place)
-    sheet.draw_totals(rainfall, scale, shades, zoom, places, report.period_name(period))
+    sheet.draw_totals(rainfall, palette, zoom, places, report.period_name(period))
   }
 
   Results {
@@ -340,10 +335,9 @@ fn run(options: Options) {
     choose_totals_zoom(options.zoom, grid)
   }
 
-  scale = load(options.scale, scale_file.parse)
-  shades = if options.blend { blend(scale) } else { copy scale }
+  palette = choose_palette(load(options.scale, scale_file.parse), options.blend)
   gauges = if options.gauges is some(file) { load(file, gauge_file.parse) } else { [] }
-  setup = Setup { law, grid, zoom, scale, shades, gauges }
+  setup = Setup { law, grid, zoom, palette, gauges }
 
   results = match period {
     none => map_one_slot(options, setup)

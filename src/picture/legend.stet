@@ -6,6 +6,7 @@ import ./canvas { Canvas }
 import ./color { Color, black, white }
 import ./font { can_draw, draw_text, text_height, text_width }
 import ./painter { is_dot_in_pattern }
+import ./palette { Palette }
 import ./scale { Scale }
 
 // In pixels.
@@ -20,6 +21,8 @@ pub table Subject | unit: Str {
   rates           | "mm/h"
   totals          | "mm"
 }
+
+pub data Legend { title: Str, subject: Subject, palette: read Palette }
 
 // What a swatch shows: the rates from one bound up to another, which the last band doesn't have.
 type Meaning = rates(from: Rate, to: Rate?) | gap | no_data
@@ -37,23 +40,19 @@ fn Meaning.label(self) -> Text {
 
 fn Meaning.width(self) -> Int { max(min_swatch_width, text_width(@label()) + gap) }
 
-// `scale` has the bands to label, and `shades` is the scale that the map was painted with.
-pub fn add_legend(
-  map: Canvas,
-  title: Str,
-  scale: Scale,
-  shades: Scale,
-  subject: Subject,
-) -> Canvas {
-  require can_draw(title)
+pub fn add_legend(map: Canvas, legend: Legend) -> Canvas {
+  require can_draw(legend.title)
 
   // The map is left as it was, and any space beside it is drawn as no data.
   claim result.starts_with(map)
   claim every y in 0..map.height {
-    every x in map.width..result.width { result.pixel(x, y) == scale.no_data.color_at(x, y) }
+    every x in map.width..result.width {
+      result.pixel(x, y) == legend.palette.shades.no_data.color_at(x, y)
+    }
   }
 
-  meanings = meanings_of(scale, subject)
+  Legend { title, subject, palette } = legend
+  meanings = meanings_of(palette.labeled_bounds, subject)
   heading_width = text_width(title) + 2 * margin + text_width(subject.unit)
   widest = meanings.map(meaning => meaning.width()).max() else panic("no data is always there")
   width = max(map.width, max(heading_width, widest) + 2 * margin)
@@ -66,7 +65,7 @@ pub fn add_legend(
   // Beside a narrow map there's no data either, and plain paper there could pass for dry air.
   var sheet = Canvas(width, height, (x, y) => {
     if y >= map.height { return white }
-    if x < map.width { map.pixel(x, y) } else { scale.no_data.color_at(x, y) }
+    if x < map.width { map.pixel(x, y) } else { palette.shades.no_data.color_at(x, y) }
   })
 
   spec blank = sheet
@@ -76,18 +75,15 @@ pub fn add_legend(
   for swatch in swatches {
     invariant sheet.is_same_above(blank, map.height)
 
-    draw_swatch(edit sheet, swatch, swatches_top + swatch.row * row_height, shades)
+    draw_swatch(edit sheet, swatch, swatches_top + swatch.row * row_height, palette.shades)
   }
 
   sheet
 }
 
-fn meanings_of(scale: Scale, subject: Subject) -> List<Meaning> {
+fn meanings_of(bounds: [Rate], subject: Subject) -> List<Meaning> {
   var meanings = List<Meaning>()
-  for at, band in scale.bands {
-    meanings.push(:rates(band.from, scale.bands.get(at + 1)?.from))
-  }
-
+  for at, from in bounds { meanings.push(:rates(from, bounds.get(at + 1))) }
   if subject is :totals { meanings.push(:gap) }
   meanings + [:no_data]
 }

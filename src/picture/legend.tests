@@ -14,6 +14,11 @@ fn scale_from(bounds: [Rate]) -> Scale {
   Scale(bands, hatch)
 }
 
+// A map of rates with its legend, in flat bands.
+fn with_legend(map: Canvas, scale: Scale) -> Canvas {
+  add_legend(map, Legend { title, subject: :rates, palette: Palette.flat(scale) })
+}
+
 fn colors_below(sheet: Canvas, top: Size) -> Set<Color> {
   var colors = Set<Color>()
   for y in top..sheet.height {
@@ -29,7 +34,7 @@ test "the legend shows every band and no data, and leaves the map as it was" (
 ) {
   scale = scale_from(bounds)
   map = Canvas(map_width, 2, (x, y) => Color { red: u8(x), green: u8(y), blue: 99 })
-  sheet = add_legend(map, title, scale, scale, :rates)
+  sheet = with_legend(map, scale)
   for x in 0..map.width { expect sheet.pixel(x, 1) == map.pixel(x, 1) }
   expect sheet.pixel(sheet.width - 1, 1) == hatch.color_at(sheet.width - 1, 1)
 
@@ -40,20 +45,22 @@ test "the legend shows every band and no data, and leaves the map as it was" (
 
 test "the legend of a blended map shows its shades" {
   scale = scale_from([1, 7, 20])
-  shades = scale.blended()
-  shown = colors_below(add_legend(Canvas(1, 1, (_, _) => white), title, scale, shades, :rates), 1)
-  expect shades.bands.all(band => shown.has(band.color))
+  palette = Palette.blended(scale)
+  legend = Legend { title, subject: :rates, palette }
+  shown = colors_below(add_legend(Canvas(1, 1, (_, _) => white), legend), 1)
+  expect scale.blended().bands.all(band => shown.has(band.color))
 }
 
 test "a band is labeled with its lower bound, and a full row wraps" {
-  swatches = lay_out(meanings_of(scale_from([0.5, 10, 100.25]), :rates), 240)
+  palette = Palette.flat(scale_from([0.5, 10, 100.25]))
+  swatches = lay_out(meanings_of(palette.labeled_bounds, :rates), 240)
   expect swatches.map(swatch => "{swatch.meaning.label()} at {swatch.left},{swatch.row}")
     == ["0 at 12,0", "0.5 at 72,0", "10 at 132,0", "100.25 at 12,1", "no data at 114,1"]
 }
 
 test "each swatch has the color of the band that's named below it" {
   scale = scale_from([20, 0.5, 7])
-  sheet = add_legend(Canvas(400, 1, (_, _) => white), title, scale, scale, :rates)
+  sheet = with_legend(Canvas(400, 1, (_, _) => white), scale)
   for at, label in ["0", "0.5", "7", "20"] {
     left = 12 + 60 * at
     for x in 1..60 { expect sheet.pixel(left + x, 45) == scale.bands[at].color }
@@ -68,7 +75,9 @@ test "each swatch has the color of the band that's named below it" {
 test "a legend of totals gives the period and mm, and explains the dots" {
   period = "{title} to 2027-01-07 06:30:00 UTC"
   scale = scale_from([5])
-  sheet = add_legend(Canvas(1, 1, (_, _) => white), period, scale, scale, :totals)
+  palette = Palette.flat(scale)
+  legend = Legend { title: period, subject: :totals, palette }
+  sheet = add_legend(Canvas(1, 1, (_, _) => white), legend)
   expect has_label(sheet, 12, 13, "mm") and has_label(sheet, 60, 13, period)
   expect has_label(sheet, 156, 61, "gap: at least") and has_label(sheet, 342, 61, "no data")
 

@@ -6,12 +6,13 @@ import mosaic/grid { Grid, Place }
 import mosaic/rain { RainLaw }
 import mosaic/rainfall { Rainfall }
 import ./canvas { Canvas }
-import ./legend { Subject, add_legend }
+import ./legend { Legend, add_legend }
 import ./markers { is_same_around, mark, middle_of }
 import ./painter {
   Zoom, cell_under, is_color_of_rate, is_color_of_total, is_dot, max_zoom, min_totals_zoom,
   paint_rates, paint_totals,
 }
+import ./palette { Palette }
 import ./scale { Scale }
 
 // Whether a picture shows, at a gauge that's on the map, the same rate as the table does.
@@ -30,23 +31,22 @@ pub spec fn shows_rate(
     and is_color_of_rate(picture.pixel(x, y), cell, law, shades)
 }
 
-// `scale` has the bands to label, and `shades` is the scale to paint with.
 pub fn draw_rates(
   mosaic: Mosaic,
   law: RainLaw,
-  scale: Scale,
-  shades: Scale,
+  palette: Palette,
   zoom: Zoom,
   gauges: [Place],
   title: Str,
 ) -> Canvas {
   require zoom <= max_zoom(mosaic.grid)
 
-  claim every place in gauges { shows_rate(result, mosaic, law, shades, zoom, place) }
+  claim every place in gauges { shows_rate(result, mosaic, law, palette.shades, zoom, place) }
 
+  shades = palette.shades
   map = paint_rates(mosaic, law, shades, zoom)
   spec bare = map
-  sheet = annotate(map, mosaic.grid, zoom, gauges, title, scale, shades, :rates)
+  sheet = annotate(map, mosaic.grid, zoom, gauges, Legend { title, subject: :rates, palette })
   prove every place in gauges { shows_rate(sheet, mosaic, law, shades, zoom, place) } by {
     if middle_of(mosaic.grid, zoom, place) is some((x, y)) {
       cell = cell_under(mosaic, zoom, x, y)
@@ -98,31 +98,21 @@ pub spec fn shows_total(
 
 pub fn draw_totals(
   rainfall: Rainfall,
-  scale: Scale,
-  shades: Scale,
+  palette: Palette,
   zoom: Zoom,
   gauges: [Place],
   title: Str,
 ) -> Canvas {
   require min_totals_zoom <= zoom <= max_zoom(rainfall.grid)
 
-  claim every place in gauges { shows_total(result, rainfall, shades, zoom, place) }
+  claim every place in gauges { shows_total(result, rainfall, palette.shades, zoom, place) }
 
-  map = paint_totals(rainfall, shades, zoom)
-  annotate(map, rainfall.grid, zoom, gauges, title, scale, shades, :totals)
+  map = paint_totals(rainfall, palette.shades, zoom)
+  annotate(map, rainfall.grid, zoom, gauges, Legend { title, subject: :totals, palette })
 }
 
 // Adds the markers and the legend to a map.
-fn annotate(
-  take map: Canvas,
-  grid: Grid,
-  zoom: Zoom,
-  gauges: [Place],
-  title: Str,
-  scale: Scale,
-  shades: Scale,
-  subject: Subject,
-) -> Canvas {
+fn annotate(take map: Canvas, grid: Grid, zoom: Zoom, gauges: [Place], legend: Legend) -> Canvas {
   require map.width == grid.columns * zoom, map.height == grid.rows * zoom
 
   claim every place in gauges {
@@ -132,5 +122,5 @@ fn annotate(
   mark(edit map, grid, zoom, gauges)
 
   // allow(slow-guard): it checks one short title, once.
-  add_legend(map, title, scale, shades, subject)
+  add_legend(map, legend)
 }
