@@ -6,20 +6,19 @@ import time
 import input/catchment_file
 import input/gauge_file { Gauge }
 import input/grid_file
-import input/lines { BadInput }
 import input/scale_file
-import input/scan_file { Scan }
 import mosaic/composite { Mosaic }
 import mosaic/grid { Grid, max_side }
 import mosaic/period { Minutes, Period, PeriodError }
 import mosaic/rain { Coefficient, RainLaw }
 import mosaic/rainfall { Rainfall }
-import mosaic/ray { Ray }
 import picture/canvas { Canvas }
 import picture/painter { Zoom }
 import picture/palette { Palette }
 import picture/scale { Scale }
 import picture/sheet
+import ./failure { Failure }
+import ./loading { Grouping, ScanFiles, group_by_slot, load, load_rays, load_scans }
 import ./report
 import ./tables { Amount, Table }
 
@@ -45,8 +44,6 @@ data Options {
   b: Coefficient = 1.6,   // the exponent in Z = a R^b
 }
 
-type ScanFiles = List<cli.File> where it.size > 0
-
 Options is cli.Cli {
   scans as "SCAN",
   out as "-o --out",
@@ -58,89 +55,11 @@ Options is cli.Cli {
   hide_under as "--hide-under AMOUNT"
 }
 
-// The ways that a run can fail. Each one holds the message for the user.
-type Failure = bad_input(Text) | write_failed(Text)
-
 // What a run goes by, whether it's for one slot or a period.
 data Setup { law: RainLaw, grid: Grid, zoom: Zoom, palette: Palette, gauges: List<Gauge> }
 
 // What a run saves and prints.
 data Results { picture: Canvas, summary: Text, tables: List<Table> }
-
-fn load<T: Owned>(file: cli.File, parse: fn(Str) -> T fails BadInput) -> T {
-  text = io.read_text(file.path()) catch e { fail Failure.bad_input(e.unquoted()) }
-  parse(text) catch e {
-    place = if e.line is some(number) { "{file}:{number}" } else { "{file}" }
-    fail Failure.bad_input("{place}: {e.message}")
-  }
-}
-
-// Returns the rays of all the files. They have to share a slot, or old rain would pass for new.
-fn load_scans(files: ScanFiles) -> Scan {
-  var all = load(files[0], scan_file.parse)
-  for file in files[1..] {
-    scan = load(file, scan_file.parse)
-    if scan.slot != all.slot {
-      found = report.slot_name(scan.slot)
-      wanted = report.slot_name(all.slot)
-      fail Failure.bad_input("{file} is for {found}, but {files[0]} is for {wanted}")
-    }
-
-    all.rays.append(scan.rays)
-  }
-
-  all
-}
-
-// Where to get a scan again when its slot's turn comes. A pipe can be read only once.
-type Source = file(file: cli.File, slot: Moment) | held(List<Ray>)
-
-// The scans of each slot that has any, and how many others were outside the period.
-data Grouping { slots: Map<Size, List<Source>>, outside: Size }
-
-// Checks every file, and groups those in the period by their slot. Their rays aren't kept, so that
-// only one slot's are in memory at a time.
-fn group_by_slot(files: ScanFiles, period: Period) -> Grouping {
-  // No scan is dropped without being counted.
-  claim if succeeds {
-    result.slots.values().sum(sources => sources.size) + result.outside == files.size
-  }
-
-  var slots = Map<Size, List<Source>>(), outside = 0
-  for file in files {
-    scan = load(file, scan_file.parse)
-    index = match period.timing(scan.slot) {
-      :slot(index) => index
-      :outside => {
-        outside += 1
-        continue
-      }
-      :between_slots => fail Failure.bad_input(
-        "{file} is for {report.slot_name(scan.slot)}, which is between two of the period's slots"
-      )
-    }
-
-    found = io.stat(file.path()) catch e { fail Failure.bad_input(e.unquoted()) }
-    source: Source = if found?.kind == :file { :file(file, scan.slot) } else { :held(scan.rays) }
-    slots.get_or_insert(index, []).push(source)
-  }
-
-  Grouping { slots, outside }
-}
-
-fn load_rays(source: Source) -> List<Ray> {
-  match source {
-    :held(rays) => rays
-    :file(file, slot) => {
-      scan = load(file, scan_file.parse)
-      if scan.slot != slot {
-        fail Failure.bad_input("{file} changed its slot during the run")
-      }
-
-      scan.rays
-    }
-  }
-}
 
 fn choose_period(options: Options) -> Period? {
   match (options.from, options.to, options.step) {
