@@ -10,4 +10,4 @@ limits src/main.stet
   may read args
   may edit $--out
   only src/main may use files except files.read
-  only src/main, src/loading may use files.read
+  only src/main, src/loading, src/overwriting may use files.read

@@ -19,6 +19,7 @@ import picture/scale { Scale }
 import picture/sheet
 import ./failure { Failure }
 import ./loading { Grouping, ScanFiles, group_by_slot, load, load_rays, load_scans }
+import ./overwriting { Destination, check_out_early, refuse_to_overwrite_other_data }
 import ./report
 import ./tables { Amount, Table }
 
@@ -118,53 +119,17 @@ fn choose_palette(scale: Scale, is_blended: Bool) -> Palette {
   Palette.blended(scale) catch e { fail Failure.bad_input("with --blend, {e.message()}") }
 }
 
-fn refuse_to_overwrite_input(options: Options) {
-  var inputs: List<cli.File> = [options.grid, options.scale]
-  inputs.extend(options.scans)
-  if options.gauges is some(file) { inputs.push(file) }
-  if options.catchments is some(file) { inputs.push(file) }
-  for input in inputs {
-    is_same = io.is_same_file(options.out.path(), input.path()) catch e {
-      fail Failure.write_failed(e.unquoted())
-    }
-
-    if is_same {
-      fail Failure.bad_input("--out would overwrite {input}, which is an input")
-    }
-  }
-}
-
-// Whether there's a file here that's neither empty nor a picture. What isn't a plain file is left
-// to the save, which takes only /dev/null, since reading a pipe would wait.
-fn holds_other_data(path: Path) -> Bool {
-  claim never uses files except [files.read]
-  claim every contents: List<u8> {
-    if succeeds and io.holds(path.display(), contents) {
-      result
-        == ((any io.stat(at) returned found { at == path and found?.kind == :file })
-          and contents.size > 0
-          and contents is not ['P', '6', ' ' | 9..=13, ..])
-    }
-  }
-
-  if io.stat(path)?.kind != :file { return false }
-  var start: [u8; 3] = [0; 3]
-  size = io.open(path).read_at(0, edit start)
-  size > 0 and not canvas.starts_like_ppm(start[..size])
-}
-
-fn refuse_to_overwrite_other_data(out: Path) {
-  claim if succeeds { last holds_other_data(path) returned false and path == out }
-
-  is_in_the_way = holds_other_data(out) catch e { fail Failure.write_failed(e.unquoted()) }
-  if is_in_the_way {
-    fail Failure.bad_input("--out would overwrite {out.display()}, which isn't a PPM picture")
-  }
+fn Options.destination(self) -> Destination {
+  var inputs: List<cli.File> = [@grid, @scale]
+  inputs.extend(@scans)
+  if @gauges is some(file) { inputs.push(file) }
+  if @catchments is some(file) { inputs.push(file) }
+  Destination { path: @out.path(), inputs }
 }
 
 fn save_picture(picture: Canvas, out: Path) {
   claim before io.save_with(saved, _) {
-    last holds_other_data(checked) returned false and checked == saved
+    last overwriting.holds_other_data(checked) returned false and checked == saved
   }
 
   claim never uses files except [files.read, io.save_with]
@@ -175,16 +140,10 @@ fn save_picture(picture: Canvas, out: Path) {
   }
 }
 
-// A mosaic can take minutes, so this spares the wait. The save looks again.
-fn check_out_early(options: Options) {
-  refuse_to_overwrite_input(options)
-  refuse_to_overwrite_other_data(options.out.path())
-}
-
 fn map_one_slot(options: Options, setup: Setup) -> Results {
   Setup { law, grid, zoom, palette, gauges } = setup
   scan = load_scans(options.scans)
-  check_out_early(options)
+  check_out_early(options.destination())
 
   mosaic = Mosaic(grid, scan.rays)
   picture = if options.bare {
@@ -214,7 +173,7 @@ fn add_up_period(options: Options, setup: Setup, period: Period) -> Results {
   }
 
   Grouping { slots, outside } = group_by_slot(options.scans, period)
-  check_out_early(options)
+  check_out_early(options.destination())
   for _, sources in slots {
     rainfall.add_slot(Mosaic(grid, sources.flat_map(source => load_rays(source))))
   }
@@ -239,7 +198,7 @@ fn run(options: Options) {
 
   // A table is never printed beside an older picture.
   claim before io.write_stdout(_) { io.save_with returned _ }
-  claim before io.save_with(_, _) { refuse_to_overwrite_input returned _ }
+  claim before io.save_with(_, _) { overwriting.refuse_to_overwrite_input returned _ }
 
   period = choose_period(options)
   hide_under = choose_amount(options.hide_under)
