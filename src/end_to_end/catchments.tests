@@ -4,7 +4,7 @@ import ../main {
   run_three_slots, run_with, three_slots_table, with_three_slots, with_tool, with_weir_and_ford,
 }
 import ./helpers/inputs { catchment_text, period_until, row_scan, today, upper_otter, write_grid }
-import ./helpers/printouts { refused }
+import ./helpers/printouts { printed, refused }
 
 test "the catchments' table follows the gauges', and they aren't drawn" with scenarios {
   with_three_slots(() => {
@@ -128,6 +128,26 @@ test "sides may touch or run along each other, and corners may repeat" with scen
     write_file("north", row_scan(today("06:00"), "23 M -30 M 30 M 40", north: "1.5"))
     expect run_with("--catchments catchments {period_until("07:00", 60)} south north")
       == CommandResult { stdout: expected }
+  })
+}
+
+test "two catchments may share a name, and one may pass through itself at a corner" with scenarios {
+  knotted = catchment_text("Otter", "0 0, 2 1, 4 2, 4 0, 0 2")
+  with_tool(() => {
+    write_grid(4, 2)
+    write_file("catchments", knotted + catchment_text("Otter", "1 0, 3 0, 3 1, 1 1"))
+    write_file("south", row_scan(today("06:00"), "40 M 30 M 50 M 23"))
+    write_file("north", row_scan(today("06:00"), "23 M -30 M 30 M 40", north: "1.5"))
+    expect run_with("--catchments catchments {period_until("07:00", 60)} south north") == printed([
+      "2027-01-07 06:00:00 UTC to 2027-01-07 07:00:00 UTC",
+      "Slots with no scan: 0 of 1",
+      "Cells with no data: 0 of 8",
+      "Cells with a gap: 0 of 8",
+      "",
+      "catchment     mm  seen",
+      "Otter       6.27  100%",
+      "Otter      25.68  100%",
+    ])
   })
 }
 

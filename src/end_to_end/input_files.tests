@@ -7,8 +7,12 @@ import ./helpers/printouts { refused }
 test "a bad file is named, with its line" with scenarios {
   with_tool(() => {
     write_file("short", west_scan("1 1 1 1").replace("1 1 1 1", "1 1 1"))
+    write_file("flagged", row_scan(today("06:00"), "40 M -999"))
     write_file("empty", "")
     expect run_with("west short") == refused("short:4: expected 4 gates, but found 3")
+    expect run_with("flagged") == refused(
+      "flagged:4: expected M, B, or dBZ from -50 to 100 with up to 2 decimals, but found \"-999\""
+    )
     expect run_with("empty")
       == refused("empty: there's no \"end\" line, so the scan may be incomplete")
     expect run_with("west lost") == refused("lost: no such file or folder")

@@ -6,9 +6,11 @@ import mosaic/model
 import mosaic/scenes { Scene, random_scene }
 import server/scenarios { CommandResult, read_file_bytes, write_file }
 import ../main { run_with, with_tool }
-import ./helpers/inputs { east_scan, gate_words, west_scan, write_gauges, write_scene }
+import ./helpers/inputs {
+  east_scan, gate_words, row_scan, scan_text, today, west_scan, write_gauges, write_scene,
+}
 import ./helpers/ppm { read_picture, reading_for }
-import ./helpers/printouts { refused }
+import ./helpers/printouts { printed, refused }
 
 test "the table tells rain, dry air, no data and off the map apart" with scenarios {
   expected = """
@@ -25,6 +27,47 @@ test "the table tells rain, dry air, no data and off the map apart" with scenari
     """
   with_tool(() => {
     expect run_with("--gauges gauges west east") == CommandResult { stdout: expected }
+  })
+}
+
+test "a gauge on an edge is in the cell to its east or north, or else off the map" with scenarios {
+  gauges =
+    "0 0 Corner\n-0.001 0 Just west\n0 -0.001 Just south\n1 0.5 East edge\n0.5 1 North edge\n"
+  with_tool(() => {
+    write_file("grid", "southwest -1 -1\ncell 1\ncolumns 2\nrows 2\n")
+    write_file("gauges", gauges)
+    write_file("a", scan_text(today("06:00"), "0 0", "beam 90 start 0 length 1", 45, "40"))
+    expect run_with("--gauges gauges a") == printed([
+      "2027-01-07 06:00:00 UTC",
+      "Cells with no data: 3 of 4",
+      "",
+      "#  gauge         dBZ         mm/h",
+      "1  Corner      40.00        11.53",
+      "2  Just west       -      no data",
+      "3  Just south      -      no data",
+      "4  East edge       -  off the map",
+      "5  North edge      -  off the map",
+    ])
+  })
+}
+
+test "a steep sweep from Windows, in another time zone, merges with a level one" with scenarios {
+  steep = scan_text("2027-01-07T07:00:00+01:00", "0 0.5", "beam 1 start 2.2 length 1", 90, "50 30")
+    .replace("elevation 0", "elevation 60")
+  with_tool(() => {
+    write_file("gauges", "0.5 0.5 Weir\n1.5 0.5 Ford\n2.5 0.5 Farm\n3.5 0.5 Mill\n")
+    write_file("a", "\u{feff}" + steep.replace("\n", "\r\n"))
+    write_file("b", row_scan(today("06:00"), "M M M M M M -50"))
+    expect run_with("--gauges gauges a b") == printed([
+      "2027-01-07 06:00:00 UTC",
+      "Cells with no data: 1 of 4",
+      "",
+      "#  gauge     dBZ     mm/h",
+      "1  Weir        -  no data",
+      "2  Ford    50.00    48.62",
+      "3  Farm    30.00     2.73",
+      "4  Mill   -50.00     0.00",
+    ])
   })
 }
 
