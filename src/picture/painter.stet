@@ -104,10 +104,12 @@ internal fn is_dot_in_pattern(across: Int, down: Int) -> Bool {
 
 // Whether a pixel of a cell with a gap is a dot. x and y count from the cell's top left corner.
 pub fn is_dot(zoom: Zoom, x: Size, y: Size) -> Bool {
-  // One dot touches the cell's middle, so that it shows inside a gauge's ring at any zoom. It's
-  // below and to the right, unless the cell is so small that its middle is its last pixel.
-  middle = zoom / 2
-  dot = if middle + 1 < zoom { middle + 1 } else { middle - 1 }
+  // In a cell of 2 pixels, the middle is the bottom right one, and the usual dots would all fall
+  // outside. So it gets just one, at its top left.
+  if zoom == 2 { return x == 0 and y == 0 }
+
+  // One dot is just below and to the right of the middle, so that it shows inside a gauge's ring.
+  dot = zoom / 2 + 1
   is_dot_in_pattern(x - dot, y - dot)
 }
 
