@@ -1,17 +1,24 @@
 # radar-mosaic
 
-Merges one time slot's overlapping radar scans into a map of rain rates. It saves the map as a PPM
-picture, and prints the rate at each of your gauges. Where sweeps overlap, the strongest return wins.
-What no radar saw is striped in the picture and "no data" in the table, and never looks like dry air.
-It can also add up the rain over a period, at the gauges and over catchments.
+This command is for a volunteer flood-watch group, which gets scans from three weather radars that
+overlap above its river basin. A member gives it the scans for one time, which is called a slot. It
+saves a map of the rain as a PPM picture, and prints the rain rate at each of the group's gauges. It can
+also add up the rain over a period, at the gauges and over catchments.
 
-## Running it
-Build it with `stet build`, and try it on the invented basin in sample/:
+Where the radars overlap, the strongest echo wins. A place that no radar saw is striped in the picture
+and reads "no data" in the table, so that nobody takes it for a dry one. The main rules are proved one step
+at a time, while reading the files, the beams' geometry and joining the steps are only tested.
+[A section below](#whats-proved-and-whats-only-tested) says just which is which.
 
+## Mapping one slot
+Run this in the project's top folder. It builds the command, and maps the invented basin in sample/:
+
+    stet build
     tmp/main --grid sample/basin.grid --scale sample/rain.scale \
       --gauges sample/river.gauges -o tmp/basin.ppm sample/*.scan
 
-It prints this. The numbers match the markers on the map, though a crowded marker may have none:
+It saves the map as tmp/basin.ppm, and prints this. A dBZ is the unit of an echo's strength. The rows'
+numbers match the markers on the map, though a crowded marker may have none:
 
     2027-01-07 06:00:00 UTC
     Cells with no data: 6,248 of 43,200
@@ -127,7 +134,8 @@ of any origin that you choose, on a flat map. Distances and angles may have up t
 and rain rates up to 2. A line ends at LF, CR LF, CR, a vertical tab, a form feed, U+0085, U+2028 or
 U+2029, and the line numbers in messages count them all.
 
-**A scan** is one radar's sweeps, each followed by its rays:
+**A scan** is one radar's sweeps, each followed by its rays. A sweep is one turn of the radar, a ray is
+one direction in it, and a gate is one reading along a ray:
 
     slot 2027-01-07T06:00:00Z
     site 32 58
@@ -200,51 +208,85 @@ may repeat.
   with no warning, and the file holds only the picture.
 
 ## What's proved, and what's only tested
-The proofs hold for every input, in a run that doesn't panic or run out of memory. They cover the
-steps in the tables below. These jobs around them are only tested:
+A proof holds for every input, in a run that doesn't panic or run out of memory. These are the main
+rules, and each one is proved:
 
-- **Reading** the options and the files, including that no ray, gauge or catchment is dropped. Only a
-  ray's gates are proved to be read as written.
-- **Joining the steps,** so that the picture and the tables come from the same scans, and from the
-  period, power law, scale and AMOUNT that you gave.
-- **Printing** the summary and the tables, including that each row and count reaches the output, and
-  writing the pixels as a PPM.
+- A missing or blocked gate never gives a cell its value.
+- A cell holds the strongest of the valid gates that were found to cover it, and is no data just if
+  there are none. Finding which gates cover a cell is only tested.
+- A gauge whose cell has no data reads "no data", and never a number. That cell is painted as no data.
+- A rate gets the color of the band with the largest lower bound that isn't above it.
+- A stronger echo never gives a lower rain rate. That the rate is the power law's is only tested.
+- A total with a gap always reads `at least`, and `--hide-under` never leaves out a row whose rain isn't
+  fully known.
+- A run that's refused saves no picture and prints no table.
+
+The proofs are about single steps, and three jobs around those steps are only tested:
+
+- **Reading** the options and the files is only tested, including that no ray, gauge or catchment is
+  dropped. Just a ray's gates are proved to be read as written.
+- **Joining the steps** is only tested. That covers whether the picture and the tables come from the
+  same scans, and from the period, power law, scale and AMOUNT that you gave.
+- **Printing** the summary and the tables is only tested, including that each row and count reaches the
+  output. So is writing the pixels as a PPM.
+
+The rest of this section gives the details. In each point, what comes first is proved, and the last
+sentence names anything that's only tested.
 
 ### The rain
-| Proved | Only tested |
-|-|-|
-| A ray's gates are the words on its line, in order, except that one under 10 dBZ that was found to be high up is missing. `M` and `B` are never read as values. | Finding which gates are more than 3 km up. |
-| A cell holds the strongest of the valid gates that were found to cover it, and is no data just if there are none. Another scan never weakens a cell, and the scans' order doesn't matter. | Finding which gates cover a cell. |
-| A stronger echo never gives a lower rain rate. | That the rate is the power law's. |
-| A period is accepted just if it's one or more whole steps, and at most 31 days. A time is rightly placed as one of its slots, between two, or outside it. The scans that are put in slots and those counted as outside add up to all that were given. | That each scan goes to the right one of those or is refused, and that a slot's scans are then merged and added once. |
-| A slot adds its rate to each cell that it saw, and to no other. A cell's total is that sum times the step, rounded once with halves up. It's complete if every slot saw the cell, no data if none did, and otherwise a lower bound. | The counts of slots and cells above the totals. |
-| A stronger echo in a slot, or one where there was none, never lowers a cell's total. Two slots add up the same in either order. | That over a whole run, another scan lowers no total, and order and repeats change none. |
-| A catchment's total is the mean of the cells that were found in it, each counted once. It's complete just if they all are, and no data just if they all are. | Finding its cells, and whether its sides cross. |
+- A ray's gates are the words on its line, in order, except that one under 10 dBZ that was found to be
+  high up is missing. `M` and `B` are never read as values. Finding which gates are more than 3 km up is
+  only tested.
+- Another scan never weakens a cell, and the scans' order doesn't matter.
+- A period is accepted just if it's one or more whole steps, and at most 31 days. A time is rightly
+  placed as one of its slots, between two, or outside it. The scans that are put in slots and those
+  counted as outside add up to all that were given. It's only tested that each scan goes to the right
+  one of those or is refused, and that a slot's scans are then merged and added once.
+- A slot adds its rate to each cell that it saw, and to no other. A cell's total is that sum times the
+  step, rounded once with halves up. It's complete if every slot saw the cell, no data if none did, and
+  otherwise a lower bound. The counts of slots and cells above the totals are only tested.
+- A stronger echo in a slot, or one where there was none, never lowers a cell's total. Two slots add up
+  the same in either order. It's only tested that over a whole run, another scan lowers no total, and
+  order and repeats change none.
+- A catchment's total is the mean of the cells that were found in it, each counted once. It's complete
+  just if they all are, and no data just if they all are. Finding its cells, and whether its sides
+  cross, is only tested.
 
 ### The tables
-| Proved | Only tested |
-|-|-|
-| For one slot, each gauge gets a row with its own cell's values. A cell with no data gets "no data", and never a number. The count of such cells is exact. | |
-| For a period, each gauge and catchment gets a row with its own total. A lower bound always says `at least`, and only a complete total is a plain number. | The `seen` column. |
-| `--hide-under` leaves out a row just if its rate, or its complete total, is less than AMOUNT. So a row with no data, off the map or with a gap always stays. | That the picture stays the same. |
-| The rows that stay are unchanged and in order. They and the count add up to all the rows, and a higher AMOUNT brings none back. | |
+- For one slot, each gauge gets a row with its own cell's values, and the count of cells with no data is
+  exact.
+- For a period, each gauge and catchment gets a row with its own total, and only a complete total is a
+  plain number. The `seen` column is only tested.
+- `--hide-under` leaves out a row just if its rate, or its complete total, is less than AMOUNT. The rows
+  that stay are unchanged and in order. They and the count add up to all the rows, and a higher AMOUNT
+  brings none back. That the picture stays the same is only tested.
 
 ### The picture
-| Proved | Only tested |
-|-|-|
-| A scale is accepted if it has a band from 0, no two bands with one bound, and no color too like no data. Its bands are kept sorted, and a rate gets the band with the largest lower bound not above it. | Judging whether a color looks too like no data. |
-| `--blend` keeps each band's own color at its bound, leaves the first and last bands flat, and doesn't change no data. | The shades in between, and that `--blend` isn't needlessly refused. |
-| In one slot's `--bare` map, each pixel has its own cell's color, with north at the top. A cell that was seen differs from both shades of no data by at least 64 of 255 in red, green or blue, with `--blend` too. | That the eye can see that difference, and the stripes of no data. The stripes are tried on every color. |
-| In a `--bare` map of totals, a complete cell is all the color that was chosen for its total. A cell with a gap has that color at its middle, and a dot of no data's touching it. A cell that no slot saw is drawn as no data. | That the color chosen for a total is its band's. |
-| However the markers overlap, one spot in each gauge's cell shows what the bare map does there, for the rate or total that's in the table. The legend covers none of the map. | That this spot is the cell's middle, inside the ring, and so shows a gap's dot. That markers stay near their gauges, that each number is whole and beside its own ring, and what the legend says. |
+- A scale is accepted if it has a band from 0, no two bands with one bound, and no color too like no
+  data. Its bands are kept sorted. Judging whether a color looks too like no data is only tested.
+- `--blend` keeps each band's own color at its bound, leaves the first and last bands flat, and doesn't
+  change no data. The shades in between are only tested, as is that `--blend` isn't needlessly refused.
+- In one slot's `--bare` map, each pixel has its own cell's color, with north at the top. A cell that
+  was seen differs from both shades of no data by at least 64 of 255 in red, green or blue, with
+  `--blend` too. That the eye can see that difference is only tested, and so are the stripes of no data,
+  which are tried on every color.
+- In a `--bare` map of totals, a complete cell is all the color that was chosen for its total. A cell
+  with a gap has that color at its middle, and a dot of no data's touching it. A cell that no slot saw
+  is drawn as no data. That the color chosen for a total is its band's is only tested.
+- However the markers overlap, one spot in each gauge's cell shows what the bare map does there, for the
+  rate or total that's in the table. That this spot is the cell's middle, inside the ring, and so shows
+  a gap's dot, is only tested.
+- The legend covers none of the map. What it says is only tested, as is that markers stay near their
+  gauges, and that each number is whole and beside its own ring.
 
 ### Your files
-| Proved | Only tested |
-|-|-|
-| A run that's refused for a bad option or input saves no picture and prints no table. The tables are only printed once the picture is saved. | The exit codes, and that a crash or a failing disk leaves the old picture or the new one. |
-| Saving the picture is the only way that a run changes a file. A plain file that's at `--out` just before the save is only replaced if it's empty, or begins with `P6` and white space. | That an input is never overwritten, that a new file, an empty one or a picture is accepted, and what happens with links, folders and pipes. |
-
-A file that another program puts at `--out` during the save itself is still replaced.
+- The tables are only printed once the picture is saved. The exit codes are only tested, as is that a
+  crash or a failing disk leaves the old picture or the new one.
+- Saving the picture is the only way that a run changes a file. A plain file that's at `--out` just
+  before the save is only replaced if it's empty, or begins with `P6` and white space, though one that
+  another program puts there during the save itself is still replaced. It's only tested that an input is
+  never overwritten, that a new file, an empty one or a picture is accepted, and what happens with
+  links, folders and pipes.
 
 ### How it's tested
 The tests compare the geometry with two models that share no code with it. One samples points in each
@@ -271,5 +313,19 @@ of them takes 7 MB too. The largest grid for totals takes about 4 seconds and 1 
 under a second more for each further slot of one sweep.
 
 ## The code
-src/input reads the files, src/mosaic does the math, and src/picture paints. None of them can touch a
-file: only src/main.stet does. NOTES.md has the rules that must always hold, and the finer ones.
+Start with `run` in src/main.stet, which is the only module that can change a file.
+
+| Where | What it does |
+|-|-|
+| src/options.stet, src/setup.stet | They declare the options, check them, and turn them into a `Setup`. |
+| src/loading.stet | It reads the input files, and sorts the scans into their slots. |
+| src/overwriting.stet | It refuses an `--out` that would replace something that you need. |
+| src/runs.stet | It carries out the two kinds of run, for one slot and for a period. |
+| src/report.stet, src/tables.stet | They make the summary and the tables. |
+| src/input, src/mosaic, src/picture | They parse the files, do the math and paint. None can touch a file. |
+| src/end_to_end | It has the tests of the whole command, with a file for each subject. |
+| test | Its scripts run the built program on the sample, on a pipe and on the largest inputs. |
+
+A module's own tests are in it, or beside it in a .tests file. `stet prove` proves the claims, and
+`stet test --scripts` runs all the tests. NOTES.md has the rules that must always hold, and the finer
+ones that this page leaves out.
